@@ -3,3 +3,55 @@
 pub module
 
 must be proved
+
+part stage
+
+import type_parts { Each, Optional }
+import ./part
+import ./refusal
+import ./series
+import ./tally { Field, is_tally_of, tally }
+import ./snap
+
+pub type Mantissa = series.Mantissa
+
+pub type Standard = snap.Standard
+
+pub type Kind = part.Kind
+pub type Line = tally.Line
+pub type Part = part.Part
+pub type Place = tally.Place
+pub type Reason = refusal.Reason
+pub type Refusal = refusal.Refusal
+pub type Refused = refusal.Refused
+pub type Series = series.Series
+
+pub type Sheet { fields: List<Field> }
+
+pub fn Sheet.new() -> Sheet {
+  claim result.fields.is_empty()
+
+  Sheet { fields: [] }
+}
+
+// Snaps every component of a stage and adds them all, or else fails and adds none.
+pub fn Sheet.add(edit self, name: Str, stage: any Stage) fails Refused {
+  var survey = Survey { stage: name }
+  _ = stage.snapped("", edit survey)
+  @add_survey(survey)
+}
+
+fn Sheet.add_survey(edit self, take survey: Survey) fails Refused {
+  claim fails == not (old survey).refusals.is_empty()
+  claim @fields == if succeeds { old @fields + (old survey).fields } else { old @fields }
+
+  if not survey.refusals.is_empty() { fail Refused { refusals: survey.refusals } }
+  @fields.append(survey.fields)
+}
+
+// Returns a line for each part, with resistors before capacitors, each by rising value.
+pub fn Sheet.lines(self) -> List<Line> {
+  claim is_tally_of(result, @fields)
+
+  tally(@fields)
+}

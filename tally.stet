@@ -5,6 +5,12 @@ import ./part { Part }
 // "ladder[2].shunt". It's empty for the stage as a whole.
 pub data Place { stage: Text, field: Text }
 
+Place is Shown {
+  fn text(self) -> Text {
+    if @field == "" { @stage } else { "{@stage}.{@field}" }
+  }
+}
+
 pub data Field { place: Place, part: Part }
 
 // One part, and each place where it's used, in the order that they were added.

@@ -1,0 +1,106 @@
+// Reads the components of any stage record, by going through its type's parts.
+//
+// A range is the `where` on a field's type. To test it, each value is built again from its snapped
+// parts, so a range means here exactly what it means in the rest of the caller's program.
+part of partsheet
+
+// The ideal value of a resistor that's bought from the series S, as in `Ohms<E96>`.
+pub type Ohms<S> = distinct F64
+
+// The ideal value of a capacitor that's bought from the series S, as in `Farads<E12>`.
+pub type Farads<S> = distinct F64
+
+pub data E3 {}
+pub data E6 {}
+pub data E12 {}
+pub data E24 {}
+pub data E48 {}
+pub data E96 {}
+pub data E192 {}
+
+trait NamesSeries {
+  const series: Series
+
+  else "Name one of the series E3, E6, E12, E24, E48, E96 and E192."
+}
+
+E3 is NamesSeries { series = :e3 }
+E6 is NamesSeries { series = :e6 }
+E12 is NamesSeries { series = :e12 }
+E24 is NamesSeries { series = :e24 }
+E48 is NamesSeries { series = :e48 }
+E96 is NamesSeries { series = :e96 }
+E192 is NamesSeries { series = :e192 }
+
+// A stage's record, or anything inside one. There's no catch-all for other types, since one that
+// hid a component would leave it off the sheet.
+pub trait Stage: Owned + Copy reads, builds {
+  // Returns this value with its components snapped, and records them in the survey. Returns none
+  // after recording a refusal.
+  internal snapped(self, path: Str, edit survey: Survey) -> Self?
+}
+
+// What has been found in one stage so far.
+type Survey { stage: Text, fields: List<Field> = [], refusals: List<Refusal> = [] }
+
+fn Survey.snap(edit self, path: Str, kind: Kind, series: Series, ideal: F64) -> F64? {
+  place = Place { stage: @stage, field: path }
+  part = Part.nearest(kind, series, ideal) else {
+    @refusals.push(Refusal { place, reason: :not_positive(ideal) })
+    return none
+  }
+
+  @fields.push(Field { place, part })
+  part.to_float()
+}
+
+fn Survey.refuse(edit self, path: Str, rule: type_parts.Rule) {
+  place = Place { stage: @stage, field: path }
+  condition: Text = rule.message else rule.source
+  reason: Reason = if @fields.last_where(field => field.place == place) is some(field) {
+    :out_of_range(field.part, condition)
+  } else {
+    :broken_condition(condition)
+  }
+
+  @refusals.push(Refusal { place, reason })
+}
+
+fn field_path(path: Str, name: Str) -> Text {
+  if path == "" { name } else { "{path}.{name}" }
+}
+
+pub Ohms<S: NamesSeries> is Stage {
+  fn snapped(self, path: Str, edit survey: Survey) -> Ohms<S>? {
+    Ohms<S>(try survey.snap(path, :resistor, S.series, F64(self)))
+  }
+}
+
+pub Farads<S: NamesSeries> is Stage {
+  fn snapped(self, path: Str, edit survey: Survey) -> Farads<S>? {
+    Farads<S>(try survey.snap(path, :capacitor, S.series, F64(self)))
+  }
+}
+
+every wrapper of Stage is Stage {
+  fn snapped(self, path: Str, edit survey: Survey) -> Self? {
+    Self { for inner => try self[inner].snapped(path, edit survey) } catch unmet {
+      survey.refuse(path, Self.facts.rules[unmet.rule])
+      return none
+    }
+  }
+}
+
+every record of Stage is Stage {
+  fn snapped(self, path: Str, edit survey: Survey) -> Self? {
+    // Every field is visited before any is given up on, so that all the refusals are reported.
+    fields = Each<Self, Optional> {
+      for field => self[field].snapped(field_path(path, field.name), edit survey)
+    }
+
+    Self { for field => try fields[field] } catch unmet {
+      survey.refuse(path, Self.facts.rules[unmet.rule])
+      return none
+    }
+  }
+}
