@@ -6,25 +6,23 @@ must be proved
 
 part stage
 
-import type_parts { Each, Optional }
+import type_parts { Array, Each, Optional }
 import ./part
 import ./refusal
 import ./series
-import ./tally { Field, is_tally_of, tally }
 import ./snap
-
-pub type Mantissa = series.Mantissa
-
-pub type Standard = snap.Standard
+import ./tally { Field, is_tally_of, tally }
 
 pub type Kind = part.Kind
 pub type Line = tally.Line
+pub type Mantissa = series.Mantissa
 pub type Part = part.Part
 pub type Place = tally.Place
 pub type Reason = refusal.Reason
 pub type Refusal = refusal.Refusal
 pub type Refused = refusal.Refused
 pub type Series = series.Series
+pub type Standard = snap.Standard
 
 pub type Sheet { fields: List<Field> }
 

@@ -38,6 +38,8 @@ pub trait Stage: Owned + Copy reads, builds {
   // Returns this value with its components snapped, and records them in the survey. Returns none
   // after recording a refusal.
   internal snapped(self, path: Str, edit survey: Survey) -> Self?
+
+  else "If this field holds no resistors or capacitors, `skip` it in a `Stage` line for its record."
 }
 
 // What has been found in one stage so far.
@@ -66,8 +68,10 @@ fn Survey.refuse(edit self, path: Str, rule: type_parts.Rule) {
   @refusals.push(Refusal { place, reason })
 }
 
-fn field_path(path: Str, name: Str) -> Text {
-  if path == "" { name } else { "{path}.{name}" }
+// The parts of a tuple or a case may have no names, and then go by their positions.
+fn part_path(path: Str, name: Str, index: Int) -> Text {
+  step: Text = if name == "" { "{index}" } else { name }
+  if path == "" { step } else { "{path}.{step}" }
 }
 
 pub Ohms<S: NamesSeries> is Stage {
@@ -79,6 +83,93 @@ pub Ohms<S: NamesSeries> is Stage {
 pub Farads<S: NamesSeries> is Stage {
   fn snapped(self, path: Str, edit survey: Survey) -> Farads<S>? {
     Farads<S>(try survey.snap(path, :capacitor, S.series, F64(self)))
+  }
+}
+
+List<T: Stage> is Stage {
+  fn snapped(self, path: Str, edit survey: Survey) -> List<T>? {
+    var items = copy self
+    if snap_items(edit items, path, edit survey) { items } else { none }
+  }
+}
+
+Array<T: Stage, n> is Stage {
+  fn snapped(self, path: Str, edit survey: Survey) -> [T; n]? {
+    var items = copy self
+    if snap_items(edit items, path, edit survey) { items } else { none }
+  }
+}
+
+// Returns false if any item was refused.
+fn snap_items<T: Stage>(edit items: [T], path: Str, edit survey: Survey) -> Bool {
+  var is_whole = true
+  for at, edit item in items {
+    if item.snapped("{path}[{at}]", edit survey) is some(snapped) {
+      item = snapped
+    } else {
+      is_whole = false
+    }
+  }
+
+  is_whole
+}
+
+Map<K: Key + Shown + Owned + Copy, V: Stage> is Stage {
+  fn snapped(self, path: Str, edit survey: Survey) -> Map<K, V>? {
+    var entries = Map<K, V>()
+    for key, value in self {
+      if value.snapped("{path}[{key}]", edit survey) is some(snapped) { entries[key] = snapped }
+    }
+
+    if entries.size == @size { entries } else { none }
+  }
+}
+
+// A stage's other data, such as its gain or its title, holds no components.
+trait Inert {}
+
+Bool is Inert
+Char is Inert
+Text is Inert
+Duration is Inert
+Moment is Inert
+F32 is Inert
+F64 is Inert
+Int is Inert
+i8 is Inert
+i16 is Inert
+i32 is Inert
+i128 is Inert
+u8 is Inert
+u16 is Inert
+u32 is Inert
+u64 is Inert
+
+every Inert is Stage {
+  fn snapped(self, _path: Str, edit _survey: Survey) -> Self? { self }
+}
+
+every Decimal is Stage {
+  fn snapped(self, _path: Str, edit _survey: Survey) -> Self? { self }
+}
+
+// Only the case that a value has is read, so an optional component counts only if it's there.
+every variant of Stage is Stage {
+  fn snapped(self, path: Str, edit survey: Survey) -> Self? {
+    var is_whole = true
+    snapped = match self {
+      for case(values) => case {
+        for value => {
+          inner: Text = if case.size == 1 { path } else { part_path(path, value.name, value.index) }
+          values[value].snapped(inner, edit survey) else {
+            is_whole = false
+            copy values[value]
+          }
+        }
+      }
+    }
+
+    if is_whole { snapped } else { none }
   }
 }
 
@@ -95,7 +186,7 @@ every record of Stage is Stage {
   fn snapped(self, path: Str, edit survey: Survey) -> Self? {
     // Every field is visited before any is given up on, so that all the refusals are reported.
     fields = Each<Self, Optional> {
-      for field => self[field].snapped(field_path(path, field.name), edit survey)
+      for field => self[field].snapped(part_path(path, field.name, field.index), edit survey)
     }
 
     Self { for field => try fields[field] } catch unmet {
