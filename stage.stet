@@ -34,10 +34,11 @@ E192 is NamesSeries { series = :e192 }
 
 // A stage's record, or anything inside one. There's no catch-all for other types, since one that
 // hid a component would leave it off the sheet.
-pub trait Stage: Owned + Copy reads, builds {
+pub trait Stage: Copy reads, builds {
   // Returns this value with its components snapped, and records them in the survey. Returns none
   // after recording a refusal.
   internal snapped(self, path: Str, edit survey: Survey) -> Self?
+    from self
 
   else "If this field holds no resistors or capacitors, `skip` it in a `Stage` line for its record."
 }
@@ -88,30 +89,28 @@ pub Farads<S: NamesSeries> is Stage {
 
 List<T: Stage> is Stage {
   fn snapped(self, path: Str, edit survey: Survey) -> List<T>? {
-    var items = copy self
-    if snap_items(edit items, path, edit survey) { items } else { none }
+    snapped_items(self, path, edit survey)
   }
 }
 
 Array<T: Stage, n> is Stage {
   fn snapped(self, path: Str, edit survey: Survey) -> [T; n]? {
-    var items = copy self
-    if snap_items(edit items, path, edit survey) { items } else { none }
+    items = try snapped_items(self, path, edit survey)
+    var array = copy self
+    for at in 0..n { array[at] = items[at] }
+    array
   }
 }
 
-// Returns false if any item was refused.
-fn snap_items<T: Stage>(edit items: [T], path: Str, edit survey: Survey) -> Bool {
-  var is_whole = true
-  for at, edit item in items {
-    if item.snapped("{path}[{at}]", edit survey) is some(snapped) {
-      item = snapped
-    } else {
-      is_whole = false
-    }
+fn snapped_items<T: Stage>(items: [T], path: Str, edit survey: Survey) -> List<T>? {
+  from items
+
+  var accepted = List<T>()
+  for at, item in items {
+    if item.snapped("{path}[{at}]", edit survey) is some(snapped) { accepted.push(snapped) }
   }
 
-  is_whole
+  if accepted.size == items.size { accepted } else { none }
 }
 
 Map<K: Key + Shown + Owned + Copy, V: Stage> is Stage {
@@ -130,6 +129,7 @@ trait Inert {}
 
 Bool is Inert
 Char is Inert
+Str is Inert
 Text is Inert
 Duration is Inert
 Moment is Inert

@@ -7,7 +7,7 @@ pub data Place { stage: Text, field: Text }
 
 Place is Shown {
   fn text(self) -> Text {
-    if @field == "" { @stage } else { "{@stage}.{@field}" }
+    if @field == "" or @field.starts_with("[") { "{@stage}{@field}" } else { "{@stage}.{@field}" }
   }
 }
 

@@ -26,6 +26,16 @@ test "fields that aren't components are passed over" {
   expect outcome(Described { r: 1_000 }) == ["1 × 1 kΩ E24: s.r"]
 }
 
+data Labeled { label: Str, r: Resistor }
+
+test "a record may borrow its text" {
+  stages: List<Labeled> = [
+    Labeled { label: "left", r: 1_000 },
+    Labeled { label: "right", r: 1_000 },
+  ]
+  expect outcome(stages) == ["2 × 1 kΩ E24: s[0].r s[1].r"]
+}
+
 data Section { series: Resistor, shunt: Farads<E12> }
 data Ladder { source: Section, sections: List<Section>, loads: [Resistor; 2] }
 
