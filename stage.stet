@@ -189,9 +189,53 @@ every record of Stage is Stage {
       for field => self[field].snapped(part_path(path, field.name, field.index), edit survey)
     }
 
-    Self { for field => try fields[field] } catch unmet {
-      survey.refuse(path, Self.facts.rules[unmet.rule])
+    Self {
+      for field => fields[field] else {
+        refuse_by_record_rules(self, fields, none, path, edit survey)
+        return none
+      }
+    } catch unmet {
+      refuse_by_record_rules(self, fields, unmet.rule, path, edit survey)
       return none
     }
   }
+}
+
+// A record's own `where` only tells the first condition that the snapped fields break together,
+// which is `broken`. That's none if a field was refused, so that they couldn't be tried together.
+// To find each field that's at fault, this snaps one of them at a time.
+fn refuse_by_record_rules<R: record of Stage>(
+  ideal: R,
+  fields: Each<R, Optional>,
+  broken: Int?,
+  path: Str,
+  edit survey: Survey,
+) {
+  var unexplained = broken
+  for suspect in R {
+    unmet = rule_broken_alone(ideal, fields, suspect.index)
+
+    // One field alone may break a condition such as `r1 == r2`, which all of them together keep.
+    if unmet is some(at) and (at == broken or R.facts.rules[at].range is not none) {
+      survey.refuse(part_path(path, suspect.name, suspect.index), R.facts.rules[at])
+      if at == broken { unexplained = none }
+    }
+  }
+
+  if unexplained is some(at) {
+    rule = R.facts.rules[at]
+    place: Text = if rule.range is some(range) { part_path(path, range.part, 0) } else { path }
+    survey.refuse(place, rule)
+  }
+}
+
+// The first of a record's rules that breaks when just one of its fields is snapped.
+fn rule_broken_alone<R: record of Stage>(ideal: R, fields: Each<R, Optional>, index: Int) -> Int? {
+  _ = R {
+    for field => if field.index == index { try fields[field] } else { ideal[field] }
+  } catch unmet {
+    return unmet.rule
+  }
+
+  none
 }

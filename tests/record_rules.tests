@@ -1,0 +1,54 @@
+import partsheet { E12, E24, Farads, Ohms }
+import ./helpers { outcome }
+
+data Listed { r: Ohms<E24>, c: Farads<E12> } where 1_000 <= r <= 5_000, c <= 4.6e-9
+
+test "ranges may be written on the record, and each field that leaves one is refused" {
+  expect outcome(Listed { r: 1_000, c: 1e-9 }) == ["1 × 1 kΩ E24: s.r", "1 × 1 nF E12: s.c"]
+  expect outcome(Listed { r: 4_950, c: 4.5e-9 }) == [
+    "s.r: snaps to 5.1 kΩ E24, out of range (1_000 <= r <= 5_000)",
+    "s.c: snaps to 4.7 nF E12, out of range (c <= 4.6e-9)",
+  ]
+}
+
+test "a record's range is reported beside another field's refusal" {
+  expect outcome(Listed { r: 4_950, c: 0.0 }) == [
+    "s.c: 0 isn't a positive, finite value",
+    "s.r: snaps to 5.1 kΩ E24, out of range (1_000 <= r <= 5_000)",
+  ]
+}
+
+data Joined { r: Ohms<E24>, c: Farads<E12> } where r <= 5_000 and c <= 4.6e-9
+
+test "of the fields in one condition, just the one at fault is refused" {
+  expect outcome(Joined { r: 1_010, c: 4.5e-9 })
+    == ["s.c: snaps to 4.7 nF E12, out of range (r <= 5_000 and c <= 4.6e-9)"]
+}
+
+data Matched { r1: Ohms<E24>, r2: Ohms<E24>, c: Farads<E12> }
+  where r1 == r2, r1 <= 5_000, c <= 4.6e-9
+
+test "fields that still match once they're snapped aren't blamed" {
+  expect outcome(Matched { r1: 1_010, r2: 1_010, c: 1e-9 })
+    == ["2 × 1 kΩ E24: s.r1 s.r2", "1 × 1 nF E12: s.c"]
+
+  expect outcome(Matched { r1: 1_010, r2: 1_010, c: 4.5e-9 })
+    == ["s.c: snaps to 4.7 nF E12, out of range (c <= 4.6e-9)"]
+
+  expect outcome(Matched { r1: 4_950, r2: 4_950, c: 1e-9 })
+    == ["s.r1: snaps to 5.1 kΩ E24, out of range (r1 <= 5_000)"]
+}
+
+data Rising { low: Ohms<E24>, high: Ohms<E24> } where low < high
+
+test "a condition that only breaks when both fields snap is refused at the record" {
+  expect outcome(Rising { low: 4_650, high: 4_750 })
+    == ["s: the snapped values break a condition (low < high)"]
+}
+
+data Bank { taps: List<Ohms<E24>> where it.all(tap => tap <= 5_000) }
+
+test "a condition on a whole list is refused at the list" {
+  expect outcome(Bank { taps: [1_000, 4_950] })
+    == ["s.taps: the snapped values break a condition (it.all(tap => tap <= 5_000))"]
+}
