@@ -7,6 +7,7 @@ must be proved
 part stage
 
 import type_parts { Array, Each, Optional }
+import unicode
 import ./part
 import ./refusal
 import ./series
@@ -52,4 +53,33 @@ pub fn Sheet.lines(self) -> List<Line> {
   claim is_tally_of(result, @fields)
 
   tally(@fields)
+}
+
+// The sheet as a table, with a heading and a row for each line.
+pub Sheet is Shown {
+  fn text(self) -> Text {
+    var rows: List<List<Text>> = [["Qty", "Part", "Value", "Series", "Stages"]]
+    for line in @lines() {
+      rows.push([
+        "{line.quantity()}",
+        line.part.kind.name,
+        line.part.value_text(),
+        "{line.part.series}",
+        stages_text(line.places),
+      ])
+    }
+
+    unicode.format_table(rows, [:right, :left, :right])
+  }
+}
+
+// Such as "input (r1, r2), output (r1)".
+fn stages_text(places: [Place]) -> Text {
+  places
+    .group_by(place => place.stage)
+    .map((stage, used) => {
+      fields = used.map(place => place.field).filter(field => field != "")
+      if fields.is_empty() { stage } else { "{stage} ({fields.join(", ")})" }
+    })
+    .join(", ")
 }
