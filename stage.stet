@@ -176,7 +176,7 @@ every variant of Stage is Stage {
 every wrapper of Stage is Stage {
   fn snapped(self, path: Str, edit survey: Survey) -> Self? {
     Self { for inner => try self[inner].snapped(path, edit survey) } catch unmet {
-      survey.refuse(path, Self.facts.rules[unmet.rule])
+      survey.refuse(path, rule_at(Self.facts.rules, unmet.rule))
       return none
     }
   }
@@ -213,17 +213,20 @@ fn refuse_by_record_rules<R: record of Stage>(
 ) {
   var unexplained = broken
   for suspect in R {
-    unmet = rule_broken_alone(ideal, fields, suspect.index)
+    if rule_broken_alone(ideal, fields, suspect.index) is some(at) {
+      rule = rule_at(R.facts.rules, at)
 
-    // One field alone may break a condition such as `r1 == r2`, which all of them together keep.
-    if unmet is some(at) and (at == broken or R.facts.rules[at].range is not none) {
-      survey.refuse(part_path(path, suspect.name, suspect.index), R.facts.rules[at])
+      // One field alone may break a condition such as `r1 == r2`, which all of them together keep.
+      if at == broken or rule.range is not none {
+        survey.refuse(part_path(path, suspect.name, suspect.index), rule)
+      }
+
       if at == broken { unexplained = none }
     }
   }
 
   if unexplained is some(at) {
-    rule = R.facts.rules[at]
+    rule = rule_at(R.facts.rules, at)
     place: Text = if rule.range is some(range) { part_path(path, range.part, 0) } else { path }
     survey.refuse(place, rule)
   }
@@ -238,4 +241,9 @@ fn rule_broken_alone<R: record of Stage>(ideal: R, fields: Each<R, Optional>, in
   }
 
   none
+}
+
+// A plain index would stop the build of any program that has a record with no rules.
+fn rule_at(rules: [type_parts.Rule], at: Int) -> type_parts.Rule {
+  rules.get(at) else panic("only a rule that the type has can be unmet")
 }
