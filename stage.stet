@@ -44,7 +44,12 @@ pub trait Stage: Copy reads, builds {
 }
 
 // What has been found in one stage so far.
-type Survey { stage: Text, fields: List<Field> = [], refusals: List<Refusal> = [] }
+type Survey {
+  stage: Text,
+  fields: List<Field> = [],
+  parts_by_path: Map<Text, Part> = Map(),
+  refusals: List<Refusal> = [],
+}
 
 fn Survey.snap(edit self, path: Str, kind: Kind, series: Series, ideal: F64) -> F64? {
   place = Place { stage: @stage, field: path }
@@ -54,14 +59,15 @@ fn Survey.snap(edit self, path: Str, kind: Kind, series: Series, ideal: F64) -> 
   }
 
   @fields.push(Field { place, part })
+  @parts_by_path[path] = part
   part.to_float()
 }
 
 fn Survey.refuse(edit self, path: Str, rule: type_parts.Rule) {
   place = Place { stage: @stage, field: path }
   condition: Text = rule.message else rule.source
-  reason: Reason = if @fields.last_where(field => field.place == place) is some(field) {
-    :out_of_range(field.part, condition)
+  reason: Reason = if @parts_by_path.get(path) is some(part) {
+    :out_of_range(part, condition)
   } else {
     :broken_condition(condition)
   }
