@@ -40,7 +40,7 @@ pub trait Stage: Copy reads, builds {
   internal snapped(self, path: Str, edit survey: Survey) -> Self?
     from self
 
-  else "If this field holds no resistors or capacitors, `skip` it in a `Stage` line for its record."
+  else "A `Stage` line for a record can lend its private fields, or `skip` one with no components."
 }
 
 // What has been found in one stage so far.

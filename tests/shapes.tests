@@ -1,5 +1,4 @@
 import partsheet { E12, E24, Farads, Ohms, Stage }
-import time
 import ./helpers { outcome }
 
 // 4_950 snaps out of this range.
@@ -99,14 +98,13 @@ test "a record may hold others of its own type" {
   expect outcome(Chain { r: 1_000, next: Box.of(Chain { r: 4_950 }) }) == refused_at(["s.next.r"])
 }
 
-type Reviewed { r: Resistor, reviewed_on: time.Date? = none }
+type Reviewed { r: Resistor, reviewers: Set<Text> = Set() }
 
 Reviewed is Stage {
   may read, build
-  skip reviewed_on
+  skip reviewers
 }
 
 test "a record can lend its private fields, and skip one that can't be read" {
-  expect outcome(Reviewed { r: 1_000, reviewed_on: time.Date.of(2027, 1, 7) })
-    == ["1 × 1 kΩ E24: s.r"]
+  expect outcome(Reviewed { r: 1_000, reviewers: Set.of(["Ann"]) }) == ["1 × 1 kΩ E24: s.r"]
 }
