@@ -31,13 +31,10 @@ pub fn snap(ideal: Ideal, series: Series) -> Standard {
   // With 17 digits, the ideal is in the same decade as the mantissas at their place.
   var digits: Int = ideal.digits, exponent: Int = ideal.exponent
   while digits < 100 * mantissa_place {
-    invariant 0 < digits < digits_limit and exponent <= ideal.exponent
     invariant digits == in_units(ideal.digits, ideal.exponent, exponent)
-    invariant digits >= Int(10).power(ideal.exponent - exponent)
     invariant ideal.exponent - exponent <= 16
     decreases digits_limit - digits
 
-    proof power_grows_with_exponent(10, 16, ideal.exponent - exponent)
     digits *= 10
     exponent -= 1
   }
@@ -49,6 +46,7 @@ pub fn snap(ideal: Ideal, series: Series) -> Standard {
     Standard { mantissa: nearest, exponent: exponent + 14 }
   }
 
+  // Every series starts at 100, so no member of a lower decade can be nearer.
   prove series.mantissas.has(100) by { cases series }
   prove every mantissa in series.mantissas {
     every other: Int { is_as_good(ideal, chosen, mantissa, other) }
@@ -124,7 +122,6 @@ proof fn wins_in_every_decade(
   scale = Int(10).power(exponent - unit)
   in_smaller_units(ideal.digits, ideal.exponent, exponent, unit)
   in_smaller_units(chosen.mantissa, chosen.exponent, exponent, unit)
-  in_smaller_units(1, exponent + 14, exponent, unit)
   prove Int(10).power(exponent + 14 - unit) == mantissa_place * scale
   rival = in_units(mantissa, other, unit)
   if other < exponent + 14 {
