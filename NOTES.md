@@ -4,6 +4,8 @@
 - **Is "closer" a difference or a ratio?** It's taken as the plain difference, since the spec speaks of ties. So 1.049 kΩ snaps to 1 kΩ in E24, though by ratio it's nearer to 1.1 kΩ.
 - **Are 10 kΩ from E24 and 10 kΩ from E96 the same part?** They're taken as two, since a series stands for a tolerance, and they're ordered separately.
 - **What happens to the other fields of a stage that has a refused value?** The whole stage stays off the sheet, so that nobody orders half of it without noticing.
+- **What about an ideal value that's already outside its range?** The spec speaks of rounding that leaves the range. A range is a `where`, so such a value can't be put in the record at all, even if it would snap back inside. It's stopped in the caller's code, and isn't a refusal.
+- **Does a condition between fields, such as `low < high`, count as a range?** It's taken to, since the parts would otherwise make a stage that its own type rules out.
 
 ## Rules that must always hold
 1. Every value on my sheet can be bought: it belongs to the series that its field names.
@@ -11,3 +13,16 @@
 3. A value that snaps out of its declared range never reaches the sheet, and I'm told its stage and field.
 4. Each quantity is the number of fields that snapped to that part, and no part is listed twice.
 5. No resistor or capacitor in my record is silently left out.
+
+## Other rules
+- An ideal value is the decimal that its float prints as, so 1.05e-9 is an exact tie in E24.
+- Zero, a negative value, an infinity and NaN have no nearest member, and are refused with their place.
+- A component with no `where` has no limits, and a series goes on through every decade.
+- A stage's refusals are reported together. But a record's condition on several fields may only be reported once its other refusals are mended, and so may a second range that a field breaks.
+- A condition that no one field breaks alone is refused at its record, and one on a whole list at the list.
+- A refusal quotes the condition's message if it has one, and otherwise its source.
+- A skipped field counts as having its default when the record's conditions are tested.
+- Resistors come before capacitors, each by rising value, and then from the coarsest series to the finest. Stages are listed in the order that they were added.
+- Adding a name twice counts both stages, and lists the name once.
+- Values print with the prefixes f to T, and beyond those with an exponent, as in `470e-18 F`.
+- A control character in a name prints as U+FFFD in the table, so that it can't break a row.
