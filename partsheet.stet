@@ -36,15 +36,17 @@ pub fn Sheet.new() -> Sheet {
 // Snaps every component of a stage and adds them all, or else fails and adds none.
 pub fn Sheet.add(edit self, name: Str, stage: any Stage) fails Refused {
   var survey = Survey { stage: name }
-  _ = stage.snapped("", edit survey)
-  @add_survey(survey)
+  is_accepted = stage.snapped("", edit survey) is not none
+  @add_survey(survey, is_accepted)
 }
 
-fn Sheet.add_survey(edit self, take survey: Survey) fails Refused {
+fn Sheet.add_survey(edit self, take survey: Survey, is_accepted: Bool) fails Refused {
   claim fails == not (old survey).refusals.is_empty()
+  claim if succeeds { is_accepted }
   claim @fields == if succeeds { old @fields + (old survey).fields } else { old @fields }
 
   if not survey.refusals.is_empty() { fail Refused { refusals: survey.refusals } }
+  if not is_accepted { panic("a stage that isn't accepted has a refusal") }
   @fields.append(survey.fields)
 }
 
