@@ -18,8 +18,9 @@
 - An ideal value is the decimal that its float prints as, so 1.05e-9 is an exact tie in E24.
 - Zero, a negative value, an infinity and NaN have no nearest member, and are refused with their place.
 - A component with no `where` has no limits, and a series goes on through every decade.
-- A stage's refusals are reported together. But a record's condition on several fields may only be reported once its other refusals are mended, and so may a second range that a field breaks.
-- A condition that no one field breaks alone is refused at its record, and one on a whole list at the list.
+- A stage's refusals are reported together. But a condition may only be reported once the other refusals on the fields that it reads are mended, or on the fields that those have to match.
+- A condition on a record is refused at each component that breaks it alone, however deeply that's nested. If there's none, it's refused at the innermost value that holds all the components that it reads.
+- A condition that goes through a whole list, array or Map is refused there, and not at an item. One that names an item by a literal index, or is on the item's own type, is refused at the item.
 - A refusal quotes the condition's message if it has one, and otherwise its source.
 - A skipped field counts as having its default when the record's conditions are tested.
 - Resistors come before capacitors, each by rising value, and then from the coarsest series to the finest. Stages are listed in the order that they were added.

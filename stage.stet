@@ -46,12 +46,15 @@ pub trait Stage: Copy reads, builds {
 // What has been found in one stage so far.
 type Survey {
   stage: Text,
+  // A trial (see blame.stet) snaps only what's within these paths.
+  only: List<Text>? = none,
   fields: List<Field> = [],
-  parts_by_path: Map<Text, Part> = Map(),
   refusals: List<Refusal> = [],
 }
 
 fn Survey.snap(edit self, path: Str, kind: Kind, series: Series, ideal: F64) -> F64? {
+  if @only is some(chosen) and not is_chosen(path, chosen) { return ideal }
+
   place = Place { stage: @stage, field: path }
   part = Part.nearest(kind, series, ideal) else {
     @refusals.push(Refusal { place, reason: :not_positive(ideal) })
@@ -59,26 +62,26 @@ fn Survey.snap(edit self, path: Str, kind: Kind, series: Series, ideal: F64) -> 
   }
 
   @fields.push(Field { place, part })
-  @parts_by_path[path] = part
   part.to_float()
 }
 
-fn Survey.refuse(edit self, path: Str, rule: type_parts.Rule) {
-  place = Place { stage: @stage, field: path }
-  condition: Text = rule.message else rule.source
-  reason: Reason = if @parts_by_path.get(path) is some(part) {
-    :out_of_range(part, condition)
-  } else {
-    :broken_condition(condition)
+// Records why the value at `path` breaks its own rules. Its components are the fields from `start`
+// on, and Inquiry.refusals explains the rest.
+fn Survey.refuse(
+  edit self,
+  path: Str,
+  start: Int,
+  rules: [type_parts.Rule],
+  broken: Int?,
+  attempt: fn(edit Survey) fails Unbuilt,
+) {
+  inquiry = Inquiry { stage: @stage, path, rules, fields: @fields[start..] }
+  if @only is none {
+    @refusals.append(inquiry.refusals(broken, attempt))
+  } else if broken is some(at) {
+    // A trial only has to know which value broke, so it starts no trials of its own.
+    @refusals.push(inquiry.refusal(path, at))
   }
-
-  @refusals.push(Refusal { place, reason })
-}
-
-// The parts of a tuple or a case may have no names, and then go by their positions.
-fn part_path(path: Str, name: Str, index: Int) -> Text {
-  step: Text = if name == "" { "{index}" } else { name }
-  if path == "" { step } else { "{path}.{step}" }
 }
 
 pub Ohms<S: NamesSeries> is Stage {
@@ -181,75 +184,55 @@ every variant of Stage is Stage {
 
 every wrapper of Stage is Stage {
   fn snapped(self, path: Str, edit survey: Survey) -> Self? {
-    Self { for inner => try self[inner].snapped(path, edit survey) } catch unmet {
-      survey.refuse(path, rule_at(Self.facts.rules, unmet.rule))
+    start = survey.fields.size
+    rebuilt(self, path, edit survey) catch unbuilt {
+      survey.refuse(path, start, Self.facts.rules, unbuilt.rule, (edit trial) => {
+        _ = rebuilt(self, path, edit trial)
+      })
+
       return none
+    }
+  }
+
+  fn rebuilt(ideal: Self, path: Str, edit survey: Survey) -> Self fails Unbuilt {
+    from ideal
+
+    Self {
+      for inner => ideal[inner].snapped(path, edit survey) else fail Unbuilt { rule: none }
+    } catch type_parts.Unmet(unmet) {
+      fail Unbuilt { rule: unmet.rule }
     }
   }
 }
 
 every record of Stage is Stage {
   fn snapped(self, path: Str, edit survey: Survey) -> Self? {
-    // Every field is visited before any is given up on, so that all the refusals are reported.
-    fields = Each<Self, Optional> {
-      for field => self[field].snapped(part_path(path, field.name, field.index), edit survey)
-    }
+    start = survey.fields.size
+    rebuilt(self, path, edit survey) catch unbuilt {
+      survey.refuse(path, start, Self.facts.rules, unbuilt.rule, (edit trial) => {
+        _ = rebuilt(self, path, edit trial)
+      })
 
-    Self {
-      for field => fields[field] else {
-        refuse_by_record_rules(self, fields, none, path, edit survey)
-        return none
-      }
-    } catch unmet {
-      refuse_by_record_rules(self, fields, unmet.rule, path, edit survey)
       return none
     }
   }
-}
 
-// A record's own `where` only tells the first condition that the snapped fields break together,
-// which is `broken`. That's none if a field was refused, so that they couldn't be tried together.
-// To find each field that's at fault, this snaps one of them at a time.
-fn refuse_by_record_rules<R: record of Stage>(
-  ideal: R,
-  fields: Each<R, Optional>,
-  broken: Int?,
-  path: Str,
-  edit survey: Survey,
-) {
-  var unexplained = broken
-  for suspect in R {
-    if rule_broken_alone(ideal, fields, suspect.index) is some(at) {
-      rule = rule_at(R.facts.rules, at)
+  fn rebuilt(ideal: Self, path: Str, edit survey: Survey) -> Self fails Unbuilt {
+    from ideal
 
-      // One field alone may break a condition such as `r1 == r2`, which all of them together keep.
-      if at == broken or rule.range is not none {
-        survey.refuse(part_path(path, suspect.name, suspect.index), rule)
-      }
+    // Every field is visited before any is given up on, so that all the refusals are reported.
+    fields = Each<Self, Optional> {
+      for field => ideal[field].snapped(part_path(path, field.name, field.index), edit survey)
+    }
 
-      if at == broken { unexplained = none }
+    Self {
+      for field => fields[field] else fail Unbuilt { rule: none }
+    } catch type_parts.Unmet(unmet) {
+      fail Unbuilt { rule: unmet.rule }
     }
   }
-
-  if unexplained is some(at) {
-    rule = rule_at(R.facts.rules, at)
-    place: Text = if rule.range is some(range) { part_path(path, range.part, 0) } else { path }
-    survey.refuse(place, rule)
-  }
 }
 
-// The first of a record's rules that breaks when just one of its fields is snapped.
-fn rule_broken_alone<R: record of Stage>(ideal: R, fields: Each<R, Optional>, index: Int) -> Int? {
-  _ = R {
-    for field => if field.index == index { try fields[field] } else { ideal[field] }
-  } catch unmet {
-    return unmet.rule
-  }
-
-  none
-}
-
-// A plain index would stop the build of any program that has a record with no rules.
-fn rule_at(rules: [type_parts.Rule], at: Int) -> type_parts.Rule {
-  rules.get(at) else panic("only a rule that the type has can be unmet")
-}
+// A value couldn't be built from its snapped parts. `rule` is the first of its own that they broke,
+// or none if one of them was refused.
+data Unbuilt { rule: Int? }

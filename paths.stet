@@ -1,0 +1,92 @@
+// Paths to the values in a stage, such as "ladder.sections[2].shunt". The stage's own is empty.
+
+// The parts of a tuple or a case may have no names, and then go by their positions.
+pub fn part_path(path: Str, name: Str, index: Int) -> Text {
+  step: Text = if name == "" { "{index}" } else { name }
+  if path == "" { step } else { "{path}.{step}" }
+}
+
+// Whether `inner` is the value at `outer`, or something inside it.
+pub fn is_within(inner: Str, outer: Str) -> Bool {
+  rest = inner.strip_prefix(outer) else return false
+  outer == "" or rest == "" or rest.starts_with(".") or rest.starts_with("[")
+}
+
+// The innermost value that holds both.
+pub fn shared_path(first: Str, second: Str) -> Str {
+  var shared = first
+  while not is_within(second, shared) {
+    shared = shared[..shared.bytes.find_last_where(byte => byte is '.' | '[') else 0]
+  }
+
+  shared
+}
+
+// The outermost list, array or Map that holds `inner` and is within `outer`, or else `inner`.
+pub fn collection_path(inner: Str, outer: Str) -> Str {
+  require is_within(inner, outer)
+
+  inner[..outer.size + inner[outer.size..].cut('[').0.size]
+}
+
+// Returns the values that a condition may read, of those that hold any of the `components`. The
+// condition belongs to the value at `path`. It can only get at a part by naming it, so this may
+// return too much, but never too little.
+pub fn paths_read(condition: Str, path: Str, components: [Text]) -> List<Text> {
+  var found = List<Text>()
+  for mention in mentions(condition.replace("@", "self.").replace("?.", ".")) {
+    is_whole = mention[0] is ".it" | ".self"
+    var reached: Text? = if is_whole { copy path } else { none }
+    var longer: Text = path
+    for step in mention[if is_whole { 1 } else { 0 }..] {
+      longer.add(if longer == "" { step.trim_prefix(".") } else { step })
+      if not components.any(component => is_within(component, longer)) { break }
+      reached = copy longer
+    }
+
+    if reached is some(value) { found.push_unique(value) }
+  }
+
+  found
+}
+
+const word_bytes = ascii_set_where(byte => byte.is_letter() or byte.is_digit() or byte == '_')
+const digits = ascii_set_where(byte => byte.is_digit())
+
+// Splits out each name in some source, with the fields and literal indexes that follow it. So
+// `a.taps[0].abs() < b` has [".a", ".taps", "[0]"] and [".b"].
+fn mentions(source: Str) -> List<List<Text>> {
+  var found = List<List<Text>>(), at = 0
+  while at < source.size {
+    word_end = source.bytes.skip(at, word_bytes)
+    if word_end == at {
+      at += 1
+      continue
+    }
+
+    var steps: List<Text> = [".{source[at..word_end]}"]
+    at = word_end
+    while first_step(source[at..]) is some(step) {
+      steps.push(step)
+      at += step.size
+    }
+
+    found.push(steps)
+  }
+
+  found
+}
+
+// The ".name" or "[2]" that some source starts with. A method isn't a step, since it may read all
+// of its receiver.
+fn first_step(source: Str) -> Str? {
+  if source.starts_with(".") {
+    end = source.bytes.skip(1, word_bytes)
+    if end > 1 and source.get(end) != '(' { return source[..end] }
+  } else if source.starts_with("[") {
+    end = source.bytes.skip(1, digits)
+    if end > 1 and source.get(end) == ']' { return source[..=end] }
+  }
+
+  none
+}

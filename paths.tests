@@ -1,0 +1,43 @@
+test is_within {
+  "a.r", ""       => true
+  "a.r", "a"      => true
+  "a.r", "a.r"    => true
+  "a[0]", "a"     => true
+  "a.r1", "a.r"   => false
+  "a", "a.r"      => false
+  "a[10]", "a[1]" => false
+}
+
+test shared_path {
+  "a.low", "a.high" => "a"
+  "a.r1", "a.r"     => "a"
+  "a[1].r", "a[10]" => "a"
+  "a.r", "a.r"      => "a.r"
+  "a.r", "b.r"      => ""
+}
+
+test collection_path {
+  "a.r", ""                      => "a.r"
+  "a[1].taps[2]", ""             => "a"
+  "a[1].taps[2]", "a[1]"         => "a[1].taps"
+  "a[1].taps[2]", "a[1].taps[2]" => "a[1].taps[2]"
+}
+
+fn read_at(path: Str, condition: Str) -> Text {
+  paths_read(condition, path, ["x.a.r", "x.a.r1", "x.b", "x.taps[0]", "x.taps[1]"]).join(" ")
+}
+
+test read_at {
+  "", "x.a.r <= 5_000"                 => "x.a.r"
+  "x", "1e3 <= a.r1 <= b * 4.6e-9"     => "x.a.r1 x.b"
+  "x", "a?.r == @b"                    => "x.a.r x.b"
+  "x", "taps[1] < b or b < limit"      => "x.taps[1] x.b"
+  "x", "taps[Int(b)] < 5"              => "x.taps x.b"
+  "x", "taps[1..].all(tap => tap < b)" => "x.taps x.b"
+  "x", "a.r() < 5"                     => "x.a"
+  "x", "fits(a, \"5 kΩ\")"             => "x.a"
+  "x", "fits(self)"                    => "x"
+  "x", "gain > 1.0"                    => ""
+  "x.a", "it.r <= 5_000"               => "x.a.r"
+  "x.b", "it <= 5_000"                 => "x.b"
+}
