@@ -18,6 +18,8 @@ type Inquiry {
 // `broken` is the first rule that the snapped parts break together. It's none if a part was
 // refused, so that they couldn't be tried together. `attempt` builds the value under a trial.
 fn Inquiry.refusals(self, broken: Int?, attempt: fn(edit Survey) fails Unbuilt) -> List<Refusal> {
+  claim if broken is not none { not result.is_empty() }
+
   var refusals = List<Refusal>()
   if broken is some(at) { refusals = @blame(at, attempt) }
   for at in (broken else -1) + 1..@rules.size {
@@ -32,6 +34,8 @@ fn Inquiry.refusals(self, broken: Int?, attempt: fn(edit Survey) fails Unbuilt) 
 
 // Refuses each value that breaks this rule alone. If none does, it refuses whatever holds them all.
 fn Inquiry.blame(self, at: Int, attempt: fn(edit Survey) fails Unbuilt) -> List<Refusal> {
+  claim not result.is_empty()
+
   suspects = @suspects(at)
   if suspects.size > 1 {
     culprits = suspects.filter(suspect => {

@@ -4,7 +4,7 @@ pub module
 
 must be proved
 
-part blame, stage
+part blame, meaning, stage
 
 import type_parts { Array, Each, Optional }
 import unicode
@@ -26,7 +26,7 @@ pub type Refused = refusal.Refused
 pub type Series = series.Series
 pub type Standard = snap.Standard
 
-pub type Sheet { fields: List<Field> }
+pub type Sheet { internal readonly fields: List<Field> }
 
 pub fn Sheet.new() -> Sheet {
   claim result.fields.is_empty()
@@ -36,6 +36,12 @@ pub fn Sheet.new() -> Sheet {
 
 // Snaps every component of a stage and adds them all, or else fails and adds none.
 pub fn Sheet.add(edit self, name: Str, stage: any Stage) fails Refused {
+  claim if succeeds {
+    listed(@fields) == listed(old @fields) + stage.components(name, "")
+  }
+
+  claim if fails { @fields == old @fields }
+
   var survey = Survey { stage: name }
   is_accepted = stage.snapped("", edit survey) is not none
   @add_survey(survey, is_accepted)

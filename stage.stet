@@ -39,6 +39,11 @@ pub trait Stage: Copy reads, builds {
   // after recording a refusal.
   internal snapped(self, path: Str, edit survey: Survey) -> Self?
     from self
+    claim survey.follows(old survey, result is not none)
+    claim if result is not none { survey.adds(old survey, @components(survey.stage, path)) }
+
+  // Each component in this value, in order, with its place and its nearest part.
+  internal spec components(self, stage: Str, path: Str) -> [Component]
 
   else "A `Stage` line for a record can lend its private fields, or `skip` one with no components."
 }
@@ -53,6 +58,11 @@ type Survey {
 }
 
 fn Survey.snap(edit self, path: Str, kind: Kind, series: Series, ideal: F64) -> F64? {
+  claim @follows(old self, result is not none)
+  claim if result is not none {
+    @adds(old self, component(@stage, path, kind, series, ideal))
+  }
+
   if @only is some(chosen) and not is_chosen(path, chosen) { return ideal }
 
   place = Place { stage: @stage, field: path }
@@ -75,6 +85,9 @@ fn Survey.refuse(
   broken: Int?,
   attempt: fn(edit Survey) fails Unbuilt,
 ) {
+  claim @stage == old @stage, @only == old @only, @fields == old @fields
+  claim @refusals.size >= old @refusals.size + if broken is none { 0 } else { 1 }
+
   inquiry = Inquiry { stage: @stage, path, rules, fields: @fields[start..] }
   if @only is none {
     @refusals.append(inquiry.refusals(broken, attempt))
@@ -88,17 +101,29 @@ pub Ohms<S: NamesSeries> is Stage {
   fn snapped(self, path: Str, edit survey: Survey) -> Ohms<S>? {
     Ohms<S>(try survey.snap(path, :resistor, S.series, F64(self)))
   }
+
+  spec fn components(self, stage: Str, path: Str) -> [Component] {
+    component(stage, path, :resistor, S.series, F64(self))
+  }
 }
 
 pub Farads<S: NamesSeries> is Stage {
   fn snapped(self, path: Str, edit survey: Survey) -> Farads<S>? {
     Farads<S>(try survey.snap(path, :capacitor, S.series, F64(self)))
   }
+
+  spec fn components(self, stage: Str, path: Str) -> [Component] {
+    component(stage, path, :capacitor, S.series, F64(self))
+  }
 }
 
 List<T: Stage> is Stage {
   fn snapped(self, path: Str, edit survey: Survey) -> List<T>? {
     snapped_items(self, path, edit survey)
+  }
+
+  spec fn components(self, stage: Str, path: Str) -> [Component] {
+    item_components(self, stage, path)
   }
 }
 
@@ -109,13 +134,26 @@ Array<T: Stage, n> is Stage {
     for at in 0..n { array[at] = items[at] }
     array
   }
+
+  spec fn components(self, stage: Str, path: Str) -> [Component] {
+    item_components(self, stage, path)
+  }
 }
 
 fn snapped_items<T: Stage>(items: [T], path: Str, edit survey: Survey) -> List<T>? {
   from items
+  claim survey.follows(old survey, result is not none)
+  claim if result is not none {
+    survey.adds(old survey, item_components(items, survey.stage, path))
+  }
 
   var accepted = List<T>()
   for at, item in items {
+    invariant accepted.size <= at and survey.follows(old survey, accepted.size == at)
+    invariant if accepted.size == at {
+      survey.adds(old survey, item_components(items[..at], survey.stage, path))
+    }
+
     if item.snapped("{path}[{at}]", edit survey) is some(snapped) { accepted.push(snapped) }
   }
 
@@ -124,12 +162,25 @@ fn snapped_items<T: Stage>(items: [T], path: Str, edit survey: Survey) -> List<T
 
 Map<K: Key + Shown + Owned + Copy, V: Stage> is Stage {
   fn snapped(self, path: Str, edit survey: Survey) -> Map<K, V>? {
-    var entries = Map<K, V>()
-    for key, value in self {
-      if value.snapped("{path}[{key}]", edit survey) is some(snapped) { entries[key] = snapped }
+    var entries = copy self, is_whole = true
+    for at in 0..@size {
+      invariant survey.follows(old survey, is_whole)
+      invariant if is_whole {
+        survey.adds(old survey, entry_components(self, at, survey.stage, path))
+      }
+
+      if @value_at(at).snapped("{path}[{@key_at(at)}]", edit survey) is some(snapped) {
+        entries.value_at(at) = snapped
+      } else {
+        is_whole = false
+      }
     }
 
-    if entries.size == @size { entries } else { none }
+    if is_whole { entries } else { none }
+  }
+
+  spec fn components(self, stage: Str, path: Str) -> [Component] {
+    entry_components(self, @size, stage, path)
   }
 }
 
@@ -156,10 +207,14 @@ u64 is Inert
 
 every Inert is Stage {
   fn snapped(self, _path: Str, edit _survey: Survey) -> Self? { self }
+
+  spec fn components(self, _stage: Str, _path: Str) -> [Component] { [] }
 }
 
 every Decimal is Stage {
   fn snapped(self, _path: Str, edit _survey: Survey) -> Self? { self }
+
+  spec fn components(self, _stage: Str, _path: Str) -> [Component] { [] }
 }
 
 // Only the case that a value has is read, so an optional component counts only if it's there.
@@ -179,6 +234,22 @@ every variant of Stage is Stage {
     }
 
     if is_whole { snapped } else { none }
+  }
+
+  spec fn components(self, stage: Str, path: Str) -> [Component] {
+    var found: List<Component> = []
+    match self {
+      for case(values) => {
+        for value in case {
+          found += values[value].components(
+            stage,
+            if case.size == 1 { path } else { path_to(path, value.name, value.index) },
+          )
+        }
+      }
+    }
+
+    found
   }
 }
 
@@ -202,6 +273,12 @@ every wrapper of Stage is Stage {
     } catch type_parts.Unmet(unmet) {
       fail Unbuilt { rule: unmet.rule }
     }
+  }
+
+  spec fn components(self, stage: Str, path: Str) -> [Component] {
+    var found: List<Component> = []
+    for inner in Self { found += self[inner].components(stage, path) }
+    found
   }
 }
 
@@ -230,6 +307,15 @@ every record of Stage is Stage {
     } catch type_parts.Unmet(unmet) {
       fail Unbuilt { rule: unmet.rule }
     }
+  }
+
+  spec fn components(self, stage: Str, path: Str) -> [Component] {
+    var found: List<Component> = []
+    for field in Self {
+      found += self[field].components(stage, path_to(path, field.name, field.index))
+    }
+
+    found
   }
 }
 

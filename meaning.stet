@@ -1,0 +1,60 @@
+// The words that the claims about reading a stage are written in. None of this runs.
+part of partsheet
+
+// A resistor or a capacitor in a stage. It has no part unless its value is positive and finite.
+internal spec data Component { stage: Text, path: Text, part: Part? }
+
+internal spec fn listed(fields: [Field]) -> [Component] {
+  fields.map(field => Component {
+    stage: field.place.stage,
+    path: field.place.field,
+    part: field.part,
+  })
+}
+
+spec fn component(stage: Str, path: Str, kind: Kind, series: Series, ideal: F64) -> [Component] {
+  [Component { stage, path, part: Part.nearest(kind, series, ideal) }]
+}
+
+// This is apart from part_path, so that a slip in one doesn't change the other.
+spec fn path_to(path: Str, name: Str, index: Int) -> Str {
+  if path == "" {
+    if name == "" { "{index}" } else { name }
+  } else if name == "" {
+    "{path}.{index}"
+  } else {
+    "{path}.{name}"
+  }
+}
+
+spec fn item_components<T: Stage>(items: [T], stage: Str, path: Str) -> [Component] {
+  last = items.size - 1
+  if last < 0 { return [] }
+  item_components(items[..last], stage, path) + items[last].components(stage, "{path}[{last}]")
+}
+
+// The components of a Map's first `count` values.
+spec fn entry_components<K: Key + Shown, V: Stage>(
+  map: Map<K, V>,
+  count: Int,
+  stage: Str,
+  path: Str,
+) -> [Component] {
+  if not (0 < count <= map.size) { return [] }
+  last = count - 1
+  entry_components(map, last, stage, path)
+    + map.value_at(last).components(stage, "{path}[{map.key_at(last)}]")
+}
+
+// Whether this is the same survey after one more value, which has a refusal unless it's accepted.
+spec fn Survey.follows(self, before: Survey, is_accepted: Bool) -> Bool {
+  @stage == before.stage
+    and @only == before.only
+    and @refusals.size >= before.refusals.size
+    and is_accepted == (@refusals.size == before.refusals.size)
+}
+
+// Whether just these fields have been found since `before`. A trial's fields are thrown away.
+spec fn Survey.adds(self, before: Survey, found: [Component]) -> Bool {
+  @only is not none or listed(@fields) == listed(before.fields) + found
+}

@@ -1,0 +1,18 @@
+test "a design with every shape is accepted" {
+  section = Section { q: 0.707, r: 10e3, c: 1e-9 }
+  var sheet = Sheet.new()
+  add_design(edit sheet, "s", Design {
+    title: "anti-alias",
+    budget: 1.25,
+    input: section,
+    sections: [section],
+    chain: Chain { r: 1_000, next: Box.of(Chain { r: 1_000, next: none }) },
+    feedback: :tee(1_000, 1_000),
+    trim: 1_000,
+    taps: Map.of_pairs([("low", Ohms<E192>(100))]),
+    pair: (100, Frozen.of(section)),
+    loads: [100, 100],
+  })
+
+  expect sheet.lines().sum(line => line.quantity()) == 15
+}
