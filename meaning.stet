@@ -58,3 +58,22 @@ spec fn Survey.follows(self, before: Survey, is_accepted: Bool) -> Bool {
 spec fn Survey.adds(self, before: Survey, found: [Component]) -> Bool {
   @only is not none or listed(@fields) == listed(before.fields) + found
 }
+
+spec fn nearest_value(kind: Kind, series: Series, ideal: F64) -> F64? {
+  part = try Part.nearest(kind, series, ideal)
+  part.to_float()
+}
+
+spec fn items_as_built<T: Stage>(items: [T]) -> List<T>? {
+  if items.any(item => item.as_built() is none) { return none }
+  items.map(item => item.as_built() else item)
+}
+
+// Whether `accepted` has all the items that are done, as built, or is short since one was refused.
+spec fn is_built_so_far<T: Stage>(accepted: [T], done: [T]) -> Bool {
+  if items_as_built(done) is some(built) {
+    identical(accepted, built)
+  } else {
+    accepted.size < done.size
+  }
+}

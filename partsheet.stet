@@ -6,6 +6,7 @@ must be proved
 
 part blame, meaning, stage
 
+import arrays
 import type_parts { Array, Each, Optional }
 import unicode
 import ./part
@@ -40,7 +41,8 @@ pub fn Sheet.add(edit self, name: Str, stage: any Stage) fails Refused {
     listed(@fields) == listed(old @fields) + stage.components(name, "")
   }
 
-  claim if fails { @fields == old @fields }
+  claim if fails Refused(refused) { not refused.refusals.is_empty() and @fields == old @fields }
+  claim succeeds == (stage.as_built() is not none)
 
   var survey = Survey { stage: name }
   is_accepted = stage.snapped("", edit survey) is not none

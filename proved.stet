@@ -1,6 +1,9 @@
 // This file is only here for its proofs, and the package's users can't import it. The claims about
 // reading a record or a variant are proved for each type that's read, so this reads every shape.
-import ./partsheet { E3, E6, E12, E24, E48, E96, E192, Farads, Ohms, Refused, Sheet, Stage, listed }
+import ./partsheet {
+  E3, E6, E12, E24, E48, E96, E192, Farads, Ohms, Part, Refused, Sheet, Stage, listed,
+}
+import ./tally { Field }
 
 pub type Usd = Decimal(2)
 pub type Load = Ohms<E24> where 1_000 <= it <= 5_000
@@ -27,5 +30,38 @@ pub fn add_design(edit sheet: Sheet, name: Str, design: Design) fails Refused {
     listed(sheet.fields) == listed(old sheet.fields) + Stage.components(design, name, "")
   }
 
+  claim succeeds == (Stage.as_built(design) is not none)
+
   sheet.add(name, design)
+}
+
+// A range in each place where one can be written: on a type, a field, a record and an outer record.
+pub data Amplifier { load: Load, input: Section } where input.r >= 100
+
+// This says the same of one small stage without the reader's own definitions, as a check on those.
+pub fn add_amplifier(edit sheet: Sheet, name: Str, stage: Amplifier) fails Refused {
+  spec load = Part.nearest(:resistor, :e24, F64(stage.load))
+  spec r = Part.nearest(:resistor, :e96, F64(stage.input.r))
+  spec c = Part.nearest(:capacitor, :e12, F64(stage.input.c))
+  spec start = old sheet.fields.size
+
+  claim succeeds
+    == (load is some(load_part)
+      and 1_000.0 <= load_part.to_float() <= 5_000.0
+      and r is some(r_part)
+      and 100.0 <= r_part.to_float() <= 50e3
+      and c is some(c_part)
+      and c_part.to_float() <= 4.6e-9)
+  claim if succeeds {
+    sheet.fields.size == start + 3
+      and is_field(sheet.fields[start], name, "load", load)
+      and is_field(sheet.fields[start + 1], name, "input.r", r)
+      and is_field(sheet.fields[start + 2], name, "input.c", c)
+  }
+
+  sheet.add(name, stage)
+}
+
+spec fn is_field(field: Field, stage: Str, path: Str, part: Part?) -> Bool {
+  field.place.stage == stage and field.place.field == path and field.part == part
 }

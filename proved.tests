@@ -16,3 +16,10 @@ test "a design with every shape is accepted" {
 
   expect sheet.lines().sum(line => line.quantity()) == 15
 }
+
+test "an amplifier is accepted or refused by its snapped values" {
+  input = Section { q: 0.707, r: 10e3, c: 1e-9 }
+  var sheet = Sheet.new()
+  expect add_amplifier(edit sheet, "s", Amplifier { load: 4_900, input }) succeeds
+  expect add_amplifier(edit sheet, "s", Amplifier { load: 4_950, input }) fails Refused { .. }
+}

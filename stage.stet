@@ -41,9 +41,14 @@ pub trait Stage: Copy reads, builds {
     from self
     claim survey.follows(old survey, result is not none)
     claim if result is not none { survey.adds(old survey, @components(survey.stage, path)) }
+    claim if survey.only is none { identical(result, @as_built()) }
 
   // Each component in this value, in order, with its place and its nearest part.
   internal spec components(self, stage: Str, path: Str) -> [Component]
+
+  // This value with the nearest part in place of each component, or none if its type rules that
+  // out.
+  internal spec as_built(self) -> Self?
 
   else "A `Stage` line for a record can lend its private fields, or `skip` one with no components."
 }
@@ -61,6 +66,11 @@ fn Survey.snap(edit self, path: Str, kind: Kind, series: Series, ideal: F64) -> 
   claim @follows(old self, result is not none)
   claim if result is not none {
     @adds(old self, component(@stage, path, kind, series, ideal))
+  }
+
+  claim if @only is none { identical(result, nearest_value(kind, series, ideal)) }
+  claim if result is none {
+    @refusals.last() is some(last) and last.place.stage == @stage and last.place.field == path
   }
 
   if @only is some(chosen) and not is_chosen(path, chosen) { return ideal }
@@ -105,6 +115,8 @@ pub Ohms<S: NamesSeries> is Stage {
   spec fn components(self, stage: Str, path: Str) -> [Component] {
     component(stage, path, :resistor, S.series, F64(self))
   }
+
+  spec fn as_built(self) -> Self? { Ohms<S>(try nearest_value(:resistor, S.series, F64(self))) }
 }
 
 pub Farads<S: NamesSeries> is Stage {
@@ -114,6 +126,10 @@ pub Farads<S: NamesSeries> is Stage {
 
   spec fn components(self, stage: Str, path: Str) -> [Component] {
     component(stage, path, :capacitor, S.series, F64(self))
+  }
+
+  spec fn as_built(self) -> Self? {
+    Farads<S>(try nearest_value(:capacitor, S.series, F64(self)))
   }
 }
 
@@ -125,6 +141,8 @@ List<T: Stage> is Stage {
   spec fn components(self, stage: Str, path: Str) -> [Component] {
     item_components(self, stage, path)
   }
+
+  spec fn as_built(self) -> Self? { items_as_built(self) }
 }
 
 Array<T: Stage, n> is Stage {
@@ -138,6 +156,11 @@ Array<T: Stage, n> is Stage {
   spec fn components(self, stage: Str, path: Str) -> [Component] {
     item_components(self, stage, path)
   }
+
+  spec fn as_built(self) -> Self? {
+    if @any(item => item.as_built() is none) { return none }
+    arrays.map(self, item => item.as_built() else item)
+  }
 }
 
 fn snapped_items<T: Stage>(items: [T], path: Str, edit survey: Survey) -> List<T>? {
@@ -147,12 +170,16 @@ fn snapped_items<T: Stage>(items: [T], path: Str, edit survey: Survey) -> List<T
     survey.adds(old survey, item_components(items, survey.stage, path))
   }
 
+  claim if survey.only is none { identical(result, items_as_built(items)) }
+
   var accepted = List<T>()
   for at, item in items {
     invariant accepted.size <= at and survey.follows(old survey, accepted.size == at)
     invariant if accepted.size == at {
       survey.adds(old survey, item_components(items[..at], survey.stage, path))
     }
+
+    invariant if survey.only is none { is_built_so_far(accepted, items[..at]) }
 
     if item.snapped("{path}[{at}]", edit survey) is some(snapped) { accepted.push(snapped) }
   }
@@ -162,26 +189,40 @@ fn snapped_items<T: Stage>(items: [T], path: Str, edit survey: Survey) -> List<T
 
 Map<K: Key + Shown + Owned + Copy, V: Stage> is Stage {
   fn snapped(self, path: Str, edit survey: Survey) -> Map<K, V>? {
-    var entries = copy self, is_whole = true
+    var accepted = List<V>()
     for at in 0..@size {
-      invariant survey.follows(old survey, is_whole)
-      invariant if is_whole {
+      invariant accepted.size <= at and survey.follows(old survey, accepted.size == at)
+      invariant if accepted.size == at {
         survey.adds(old survey, entry_components(self, at, survey.stage, path))
       }
 
+      invariant if survey.only is none { is_built_so_far(accepted, @values()[..at]) }
+
       if @value_at(at).snapped("{path}[{@key_at(at)}]", edit survey) is some(snapped) {
-        entries.value_at(at) = snapped
-      } else {
-        is_whole = false
+        accepted.push(snapped)
       }
     }
 
-    if is_whole { entries } else { none }
+    if accepted.size == @size { with_values(self, accepted) } else { none }
   }
 
   spec fn components(self, stage: Str, path: Str) -> [Component] {
     entry_components(self, @size, stage, path)
   }
+
+  spec fn as_built(self) -> Self? { with_values(self, try items_as_built(@values())) }
+}
+
+fn with_values<K: Key + Copy, V: Copy>(map: Map<K, V>, values: [V]) -> Map<K, V> {
+  require values.size == map.size
+  claim result.size == map.size
+  claim every at in 0..map.size {
+    identical(result.key_at(at), map.key_at(at)) and identical(result.value_at(at), values[at])
+  }
+
+  var changed = copy map
+  for at, value in values { changed.value_at(at) = value }
+  changed
 }
 
 // A stage's other data, such as its gain or its title, holds no components.
@@ -209,12 +250,16 @@ every Inert is Stage {
   fn snapped(self, _path: Str, edit _survey: Survey) -> Self? { self }
 
   spec fn components(self, _stage: Str, _path: Str) -> [Component] { [] }
+
+  spec fn as_built(self) -> Self? { self }
 }
 
 every Decimal is Stage {
   fn snapped(self, _path: Str, edit _survey: Survey) -> Self? { self }
 
   spec fn components(self, _stage: Str, _path: Str) -> [Component] { [] }
+
+  spec fn as_built(self) -> Self? { self }
 }
 
 // Only the case that a value has is read, so an optional component counts only if it's there.
@@ -251,6 +296,12 @@ every variant of Stage is Stage {
 
     found
   }
+
+  spec fn as_built(self) -> Self? {
+    match self {
+      for case(values) => case { for value => try values[value].as_built() }
+    }
+  }
 }
 
 every wrapper of Stage is Stage {
@@ -279,6 +330,10 @@ every wrapper of Stage is Stage {
     var found: List<Component> = []
     for inner in Self { found += self[inner].components(stage, path) }
     found
+  }
+
+  spec fn as_built(self) -> Self? {
+    Self { for inner => try self[inner].as_built() } catch _ { return none }
   }
 }
 
@@ -316,6 +371,10 @@ every record of Stage is Stage {
     }
 
     found
+  }
+
+  spec fn as_built(self) -> Self? {
+    Self { for field => try self[field].as_built() } catch _ { return none }
   }
 }
 
