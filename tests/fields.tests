@@ -91,3 +91,9 @@ test "a value that no series comes near is refused" {
   expect outcome(Unbounded { r: Ohms<E24>(ideal) })
     == ["s.r: {ideal} isn't a positive, finite value"]
 }
+
+test "a failure prints all of its refusals" {
+  var sheet = Sheet.new(), printed = ""
+  sheet.add("s", (Ohms<E24>(0), Farads<E12>(-1))) catch refused { printed = "{refused}" }
+  expect printed == "s.0: 0 isn't a positive, finite value; s.1: -1 isn't a positive, finite value"
+}

@@ -1,0 +1,48 @@
+#!/bin/sh
+# Adds the package to a new program, as a user would. The README's example has to print what it
+# shows, and a record that could hide a component has to stop the build.
+set -e
+package=$PWD
+folder=$(mktemp -d)
+trap 'rm -r "$folder"' EXIT
+
+readme_block() { sed -n "/^\`\`\`$1\$/,/^\`\`\`\$/p" "$package/README.md" | sed '/^```/d'; }
+
+cd "$folder"
+stet new program tool empty
+cd program
+stet add "$package" local/partsheet
+
+readme_block stet > src/main.stet
+stet prove
+stet build -o example
+./example | sed '/^$/d' > printed
+readme_block text | diff - printed
+
+# Takes the declaration of a type `Hiding`, a value of it, and some words of the error.
+expect_refused() {
+  cat > src/main.stet <<END
+import local/partsheet
+type Resistor = partsheet.Ohms<partsheet.E24>
+$1
+
+fn main() {
+  var sheet = partsheet.Sheet.new()
+  sheet.add("s", $2)
+}
+END
+  if stet check > errors 2>&1 || ! grep -qF "$3" errors; then
+    echo "expected an error with \"$3\" for: $1"
+    cat errors
+    exit 1
+  fi
+}
+
+expect_refused 'data Hiding { spares: Deque<Resistor> }' 'Hiding { spares: Deque() }' \
+  'the part `spares`'
+expect_refused 'type Hiding { r: Resistor }' 'Hiding { r: 100 }' \
+  'can lend its private fields'
+expect_refused 'data Hiding { r: partsheet.Ohms<Int> }' 'Hiding { r: 100 }' \
+  'Name one of the series'
+expect_refused 'data Hiding { counts: Map<Resistor, Int> }' 'Hiding { counts: Map() }' \
+  'needs a key'

@@ -1,0 +1,26 @@
+// Reads very long stages in a built program. Finding what's at fault runs trials, and this fails if
+// a change makes those take quadratic time, which would be many minutes at this size.
+import partsheet { E12, E24, Farads, Ohms, Sheet, Stage }
+
+const count = 100_000
+
+data Section { r: Ohms<E24>, c: Farads<E12> } where r <= 5_000, c <= 1e-6
+data Bank { taps: List<Ohms<E24>> where it.all(tap => tap <= 5_000) }
+data Ladder { sections: List<Section>, load: Ohms<E24> } where load <= 5_000, sections.size > 0
+
+fn check(stage: any Stage, parts: Int, refusals: Int) {
+  started = Clock.monotonic()
+  var sheet = Sheet.new(), refused = 0
+  sheet.add("s", stage) catch e { refused = e.refusals.size }
+  if sheet.lines().sum(line => line.quantity()) != parts { panic("the quantities are wrong") }
+  if refused != refusals { panic("the refusals are wrong") }
+  if Clock.monotonic() - started > 60s { panic("it's far too slow") }
+}
+
+fn main() {
+  fine = List.filled(count, Section { r: 1_010, c: 1e-9 })
+  high = List.filled(count, Section { r: 4_950, c: 1e-9 })
+  check(Ladder { sections: fine, load: 1_010 }, parts: 2 * count + 1, refusals: 0)
+  check(Ladder { sections: high, load: 4_950 }, parts: 0, refusals: count + 1)
+  check(Bank { taps: List.filled(count, Ohms<E24>(4_950)) }, parts: 0, refusals: 1)
+}
