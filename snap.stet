@@ -47,7 +47,7 @@ pub fn snap(ideal: Ideal, series: Series) -> Standard {
   }
 
   // Every series starts at 100, so no member of a lower decade can be nearer.
-  prove series.mantissas.has(100) by { cases series }
+  prove series.mantissas.has(100)
   prove every mantissa in series.mantissas {
     every other: Int { is_as_good(ideal, chosen, mantissa, other) }
   } by {
@@ -130,6 +130,8 @@ proof fn wins_in_every_decade(
     wins_when_scaled(digits, nearest * mantissa_place, 100 * mantissa_place, scale)
   } else if other > exponent + 14 {
     power_grows_with_exponent(10, exponent + 14 - unit, other - unit)
+
+    // This mirrors the lower decades' bound.
     prove rival >= 1000 * mantissa_place * scale
     wins_when_scaled(digits, nearest * mantissa_place, 1000 * mantissa_place, scale)
   } else {

@@ -174,6 +174,7 @@ fn snapped_items<T: Stage>(items: [T], path: Str, edit survey: Survey) -> List<T
 
   var accepted = List<T>()
   for at, item in items {
+    // An item is missing exactly when there's a new refusal.
     invariant accepted.size <= at and survey.follows(old survey, accepted.size == at)
     invariant if accepted.size == at {
       survey.adds(old survey, item_components(items[..at], survey.stage, path))
