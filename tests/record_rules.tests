@@ -52,3 +52,11 @@ test "a condition on a whole list is refused at the list" {
   expect outcome(Bank { taps: [1_000, 4_950] })
     == ["s.taps: the snapped values break a condition (it.all(tap => tap <= 5_000))"]
 }
+
+data MatchedLast { c: Farads<E12>, r1: Ohms<E24>, r2: Ohms<E24> }
+  where c <= 4.6e-9, r1 <= 5_000, r1 == r2
+
+test "a range that holds isn't reported because a later condition needs both fields snapped" {
+  expect outcome(MatchedLast { c: 4.5e-9, r1: 1_010, r2: 1_010 })
+    == ["s.c: snaps to 4.7 nF E12, out of range (c <= 4.6e-9)"]
+}
