@@ -6,6 +6,7 @@
 - **What happens to the other fields of a stage that has a refused value?** The whole stage stays off the sheet, so that nobody orders half of it without noticing.
 - **What about an ideal value that's already outside its range?** The spec speaks of rounding that leaves the range. A range is a `where`, so such a value can't be put in the record at all, even if it would snap back inside. It's stopped in the caller's code, and isn't a refusal.
 - **Does a condition between fields, such as `low < high`, count as a range?** It's taken to, since the parts would otherwise make a stage that its own type rules out.
+- **Should a range be allowed to read a skipped field?** It is today. But the package can't see that field, so the range is tested with the field's default, and a value outside the real limit can get past rule 3. The other choice is to refuse such a record.
 
 ## Rules that must always hold
 1. Every value on my sheet can be bought: it belongs to the series that its field names.

@@ -34,9 +34,9 @@ demo/main.stet works out a whole filter. Build it with `stet build demo/main.ste
 
 ### Describing a stage
 - **A component** is a field whose unit is `Ohms<S>` or `Farads<S>`, where S is E3, E6, E12, E24, E48, E96 or E192. A plain `F64` isn't one, and is passed over like the stage's other data.
-- **Its range** is a `where`, on its type, on the field or on the record. The ideal value has to meet that too, so `Resistor(x)` panics if x is outside it. For a computed value that may be, use `Resistor.of(x)`, which returns none.
+- **Its range** is a `where`, on its type, on the field, on its record or on a record further out, as in `where input.r <= 5e3`. The ideal value has to meet that too, so `Resistor(x)` panics if x is outside it. For a computed value that may be, use `Resistor.of(x)`, which returns none.
 - **Components can be at any depth,** in records, tuples, lists, arrays, a Map's values, optionals and variants. A place then looks like `ladder.sections[2].shunt`.
-- **A record that can't be read stops your build.** Unless it's a `data` record, it needs the line `MyStage is partsheet.Stage { may read, build }`. Add `skip name` there for a field of a type that the package doesn't know, such as a Set. That field needs a default.
+- **A record that can't be read stops your build.** Unless it's a `data` record, it needs the line `MyStage is partsheet.Stage { may read, build }`. Add `skip name` there for a field of a type that the package doesn't know, such as a Set. That field needs a default, which is what the record's conditions then see, so don't keep a limit in one.
 
 ### Calls
 | Call | What it does |
@@ -50,9 +50,18 @@ demo/main.stet works out a whole filter. Build it with `stet build demo/main.ste
 ## What's proved
 - Every part's value belongs to its series, as series.stet lists them.
 - Snapping a positive value gives a part of the kind and series that were asked for. No member of that series, in any decade, is closer, and a tie goes to the lower one. The value is the decimal that the standard library gives for the float.
+- When `sheet.add` succeeds, it has added one field for each component of the stage, and nothing else. Each has its own place, and the nearest part of its own kind and series.
+- `sheet.add` succeeds exactly when every component has a nearest part, and those parts' `to_float()` values meet all the conditions of the stage's types. Otherwise it fails with at least one refusal, and the sheet is unchanged.
 - Of the fields on a sheet, each one's part is on exactly one line. A line's quantity is the number of fields with that part, and its places are just theirs.
-- The step that records what was found in a stage fails and leaves the sheet unchanged if there's any refusal. Otherwise it adds just the fields that were found.
 
-**Checked on every call:** a snapped value is tested against its own type's `where` before it can reach the sheet.
+**Where the proofs stop.** The two about `sheet.add` are proved for the stage types in proved.stet and the demo. Between them those have every shape and every series, and a range in each place where one can be written, but no skipped field. Your own types go through the same code, and aren't proved separately. The proofs are about calls that return, so they don't rule out a panic, such as one in a condition of yours.
 
-**Only tested:** finding a record's components with their series, ranges and places, and passing them to that step; that the tables follow the IEC 60063 formula and its known exceptions; the order of the lines; and the text of the table. Whole sheets are also compared with a plain model.
+**Checked on every call, for any type:** each value is built again from its snapped parts, and has to meet its own conditions before the stage can reach the sheet. If one were ever turned down with no refusal, `add` would panic and add nothing.
+
+**Only tested:**
+- Which place and condition a range's refusal names, and that every field at fault gets one.
+- That `to_float()` is the part's value, and that the tables follow the IEC 60063 formula and its known exceptions.
+- The order of the lines, and the text of the table.
+- That a record which can't be read stops your build, and that very long stages stay fast.
+
+Whole sheets and their refusals are also compared with plain models, on resistors and capacitors in nested stages.
