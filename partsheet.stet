@@ -6,7 +6,6 @@ must be proved
 
 part blame, meaning, stage
 
-import arrays
 import type_parts { Array, Each, Optional }
 import unicode
 import ./part

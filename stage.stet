@@ -158,8 +158,10 @@ Array<T: Stage, n> is Stage {
   }
 
   spec fn as_built(self) -> Self? {
-    if @any(item => item.as_built() is none) { return none }
-    arrays.map(self, item => item.as_built() else item)
+    items = try items_as_built(self)
+    var array = copy self
+    for at in 0..n { array[at] = items[at] }
+    array
   }
 }
 
