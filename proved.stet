@@ -7,6 +7,7 @@ import ./tally { Field }
 
 pub type Usd = Decimal(2)
 pub type Load = Ohms<E24> where 1_000 <= it <= 5_000
+pub type Bleeder = distinct Load
 pub type Feedback = direct | single(Load) | parallel(r: Load, c: Farads<E3>) | tee(Load, Load)
 
 pub data Section { q: F64, r: Ohms<E96>, c: Farads<E12> where it <= 4.6e-9 } where r <= 50e3
@@ -23,6 +24,8 @@ pub data Design {
   taps: Map<Text, Ohms<E192>>,
   pair: (Ohms<E6>, Frozen<Section>),
   loads: [Ohms<E48>; 2],
+  output: Section where it.r >= 100,
+  bleeder: Bleeder,
 } where input.r >= 100
 
 pub fn add_design(edit sheet: Sheet, name: Str, design: Design) fails Refused {

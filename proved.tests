@@ -12,9 +12,11 @@ test "a design with every shape is accepted" {
     taps: Map.of_pairs([("low", Ohms<E192>(100))]),
     pair: (100, Frozen.of(section)),
     loads: [100, 100],
+    output: section,
+    bleeder: Bleeder(1_000),
   })
 
-  expect sheet.lines().sum(line => line.quantity()) == 15
+  expect sheet.lines().sum(line => line.quantity()) == 18
 }
 
 test "an amplifier is accepted or refused by its snapped values" {
