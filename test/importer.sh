@@ -1,6 +1,6 @@
 #!/bin/sh
 # Adds the package to a new program, as a user would. The README's example has to print what it
-# shows, and a record that could hide a component has to stop the build.
+# shows, and a record that could hide a component or its range has to stop the build.
 set -e
 package=$PWD
 folder=$(mktemp -d)
@@ -46,3 +46,8 @@ expect_refused 'data Hiding { r: partsheet.Ohms<Int> }' 'Hiding { r: 100 }' \
   'Name one of the series'
 expect_refused 'data Hiding { counts: Map<Resistor, Int> }' 'Hiding { counts: Map() }' \
   'needs a key'
+
+# 4_950 snaps to 5.1 kΩ, which is over this stage's limit, but not over the default.
+expect_refused 'type Hiding { r: Resistor, limit: F64 = 1e6 } where F64(r) <= limit
+Hiding is partsheet.Stage { may read, build; skip limit }' 'Hiding { r: 4_950, limit: 5_000 }' \
+  'could read the skipped field `Hiding.limit`'
