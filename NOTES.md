@@ -6,7 +6,6 @@
 - **What happens to the other fields of a stage that has a refused value?** The whole stage stays off the sheet, so that nobody orders half of it without noticing.
 - **What about an ideal value that's already outside its range?** The spec speaks of rounding that leaves the range. A range is a `where`, so such a value can't be put in the record at all, even if it would snap back inside. It's stopped in the caller's code, and isn't a refusal.
 - **Does a condition between fields, such as `low < high`, count as a range?** It's taken to, since the parts would otherwise make a stage that its own type rules out.
-- **Should a range be allowed to read a skipped field?** It is today. But the package can't see that field, so the range is tested with the field's default, and a value outside the real limit can get past rule 3. The other choice is to refuse such a record.
 
 ## Rules that must always hold
 1. Every value on my sheet can be bought: it belongs to the series that its field names.
@@ -23,7 +22,7 @@
 - A condition on a record is refused at each component that breaks it alone, however deeply that's nested. If there's none, it's refused at the innermost value that holds all the components that it reads.
 - A condition that goes through a whole list, array or Map is refused there, and not at an item. One that names an item by a literal index, or is on the item's own type, is refused at the item.
 - A refusal quotes the condition's message if it has one, and otherwise its source.
-- A skipped field counts as having its default when the record's conditions are tested.
+- A condition could read a skipped field if it names that field, or uses the whole of a value that holds one, as a helper, a method or `all` does. That stops the build, whether or not it really reads the field.
 - Resistors come before capacitors, each by rising value, and then from the coarsest series to the finest. Stages are listed in the order that they were added.
 - Adding a name twice counts both stages, and lists the name once.
 - Values print with the prefixes f to T, and beyond those with an exponent, as in `470e-18 F`.

@@ -36,7 +36,7 @@ demo/main.stet works out a whole filter. Build it with `stet build demo/main.ste
 - **A component** is a field whose unit is `Ohms<S>` or `Farads<S>`, where S is E3, E6, E12, E24, E48, E96 or E192. A plain `F64` isn't one, and is passed over like the stage's other data.
 - **Its range** is a `where`, on its type, on the field, on its record or on a record further out, as in `where input.r <= 5e3`. The ideal value has to meet that too, so `Resistor(x)` panics if x is outside it. For a computed value that may be, use `Resistor.of(x)`, which returns none.
 - **Components can be at any depth,** in records, tuples, lists, arrays, a Map's values, optionals and variants. A place then looks like `ladder.sections[2].shunt`.
-- **A record that can't be read stops your build.** Unless it's a `data` record, it needs the line `MyStage is partsheet.Stage { may read, build }`. Add `skip name` there for a field of a type that the package doesn't know, such as a Set. That field needs a default, which is what the record's conditions then see, so don't keep a limit in one.
+- **A record that can't be read stops your build.** Unless it's a `data` record, it needs the line `MyStage is partsheet.Stage { may read, build }`. Add `skip name` there for a field of a type that the package doesn't know, such as a Set. That field needs a default, and mustn't hold a component. A condition that could read it stops your build too, since it couldn't be tested.
 
 ### Calls
 | Call | What it does |
@@ -62,6 +62,6 @@ demo/main.stet works out a whole filter. Build it with `stet build demo/main.ste
 - Which place and condition a range's refusal names, and that every field at fault gets one.
 - That `to_float()` is the part's value, and that the tables follow the IEC 60063 formula and its known exceptions.
 - The order of the lines, and the text of the table.
-- That a record which can't be read stops your build, and that very long stages stay fast.
+- That a record which can't be read stops your build, as does a condition that could read a skipped field, and that very long stages stay fast.
 
 Whole sheets and their refusals are also compared with plain models, on resistors and capacitors in nested stages.

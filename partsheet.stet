@@ -4,12 +4,12 @@ pub module
 
 must be proved
 
-part blame, meaning, stage
+part blame, meaning, skipped, stage
 
 import type_parts { Array, Each, Optional }
 import unicode
 import ./part
-import ./paths { collection_path, is_within, part_path, paths_read, shared_path }
+import ./paths { collection_path, is_within, mentions, part_path, paths_read, shared_path }
 import ./refusal
 import ./series
 import ./snap

@@ -34,7 +34,7 @@ pub fn collection_path(inner: Str, outer: Str) -> Str {
 // return too much, but never too little.
 pub fn paths_read(condition: Str, path: Str, components: [Text]) -> List<Text> {
   var found = List<Text>()
-  for mention in mentions(condition.replace("@", "self.").replace("?.", ".")) {
+  for mention in mentions(condition) {
     is_whole = mention[0] is ".it" | ".self"
     var reached: Text? = if is_whole { copy path } else { none }
     var longer: Text = path
@@ -53,11 +53,20 @@ pub fn paths_read(condition: Str, path: Str, components: [Text]) -> List<Text> {
 const word_bytes = ascii_set_where(byte => byte.is_letter() or byte.is_digit() or byte == '_')
 const digits = ascii_set_where(byte => byte.is_digit())
 
-// Splits out each name in some source, with the fields and literal indexes that follow it. So
+// Splits out each name in a condition, with the fields and literal indexes that follow it. So
 // `a.taps[0].abs() < b` has [".a", ".taps", "[0]"] and [".b"].
-fn mentions(source: Str) -> List<List<Text>> {
+pub fn mentions(condition: Str) -> List<List<Text>> {
+  source = condition.replace("@", "self.").replace("?.", ".")
   var found = List<List<Text>>(), at = 0
+
+  // With none of these, each quote begins or ends a string, and there's no code inside one.
+  has_plain_strings = not ["\{", "\\", "'", "`", "\"\"\""].any(mark => source.contains(mark))
   while at < source.size {
+    if has_plain_strings and source[at] == '"' {
+      at += source[at + 1..].cut('"').0.size + 2
+      continue
+    }
+
     word_end = source.bytes.skip(at, word_bytes)
     if word_end == at {
       at += 1

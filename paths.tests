@@ -36,6 +36,9 @@ test read_at {
   "x", "taps[1..].all(tap => tap < b)" => "x.taps x.b"
   "x", "a.r() < 5"                     => "x.a"
   "x", "fits(a, \"5 kΩ\")"             => "x.a"
+  "x", "note != \"@ b\" and a.r > 0"   => "x.a.r"
+  "x", "\"\{b}\" != \"\" and a.r > 0"  => "x.b x.a.r"
+  "x", "mark != '\"' and a.r > 0"      => "x.a.r"
   "x", "fits(self)"                    => "x"
   "x", "gain > 1.0"                    => ""
   "x.a", "it.r <= 5_000"               => "x.a.r"

@@ -43,6 +43,10 @@ pub trait Stage: Copy reads, builds {
     claim if result is not none { survey.adds(old survey, @components(survey.stage, path)) }
     claim if survey.only is none { identical(result, @as_built()) }
 
+  // A skipped field that a condition could read, if it follows these steps from a value of this
+  // type and uses all that it finds there. `seen` has the searches so far, so that each one ends.
+  internal skipped_field(steps: [Text], edit seen: Set<Text>) -> Text? uses nothing
+
   // Each component in this value, in order, with its place and its nearest part.
   internal spec components(self, stage: Str, path: Str) -> [Component]
 
@@ -112,6 +116,8 @@ pub Ohms<S: NamesSeries> is Stage {
     Ohms<S>(try survey.snap(path, :resistor, S.series, F64(self)))
   }
 
+  fn skipped_field(_steps: [Text], edit _seen: Set<Text>) -> Text? { none }
+
   spec fn components(self, stage: Str, path: Str) -> [Component] {
     component(stage, path, :resistor, S.series, F64(self))
   }
@@ -123,6 +129,8 @@ pub Farads<S: NamesSeries> is Stage {
   fn snapped(self, path: Str, edit survey: Survey) -> Farads<S>? {
     Farads<S>(try survey.snap(path, :capacitor, S.series, F64(self)))
   }
+
+  fn skipped_field(_steps: [Text], edit _seen: Set<Text>) -> Text? { none }
 
   spec fn components(self, stage: Str, path: Str) -> [Component] {
     component(stage, path, :capacitor, S.series, F64(self))
@@ -138,6 +146,10 @@ List<T: Stage> is Stage {
     snapped_items(self, path, edit survey)
   }
 
+  fn skipped_field(steps: [Text], edit seen: Set<Text>) -> Text? {
+    T.skipped_field(try item_steps(steps), edit seen)
+  }
+
   spec fn components(self, stage: Str, path: Str) -> [Component] {
     item_components(self, stage, path)
   }
@@ -151,6 +163,10 @@ Array<T: Stage, n> is Stage {
     var array = copy self
     for at in 0..n { array[at] = items[at] }
     array
+  }
+
+  fn skipped_field(steps: [Text], edit seen: Set<Text>) -> Text? {
+    T.skipped_field(try item_steps(steps), edit seen)
   }
 
   spec fn components(self, stage: Str, path: Str) -> [Component] {
@@ -209,6 +225,10 @@ Map<K: Key + Shown + Owned + Copy, V: Stage> is Stage {
     if accepted.size == @size { with_values(self, accepted) } else { none }
   }
 
+  fn skipped_field(steps: [Text], edit seen: Set<Text>) -> Text? {
+    V.skipped_field(try item_steps(steps), edit seen)
+  }
+
   spec fn components(self, stage: Str, path: Str) -> [Component] {
     entry_components(self, @size, stage, path)
   }
@@ -252,6 +272,8 @@ u64 is Inert
 every Inert is Stage {
   fn snapped(self, _path: Str, edit _survey: Survey) -> Self? { self }
 
+  fn skipped_field(_steps: [Text], edit _seen: Set<Text>) -> Text? { none }
+
   spec fn components(self, _stage: Str, _path: Str) -> [Component] { [] }
 
   spec fn as_built(self) -> Self? { self }
@@ -259,6 +281,8 @@ every Inert is Stage {
 
 every Decimal is Stage {
   fn snapped(self, _path: Str, edit _survey: Survey) -> Self? { self }
+
+  fn skipped_field(_steps: [Text], edit _seen: Set<Text>) -> Text? { none }
 
   spec fn components(self, _stage: Str, _path: Str) -> [Component] { [] }
 
@@ -282,6 +306,17 @@ every variant of Stage is Stage {
     }
 
     if is_whole { snapped } else { none }
+  }
+
+  fn skipped_field(steps: [Text], edit seen: Set<Text>) -> Text? {
+    if not seen.add(Self.facts.full_name + steps.join("")) { return none }
+    for case in Self {
+      for _<F> in case {
+        if F.skipped_field(steps, edit seen) is some(found) { return found }
+      }
+    }
+
+    none
   }
 
   spec fn components(self, stage: Str, path: Str) -> [Component] {
@@ -308,10 +343,12 @@ every variant of Stage is Stage {
 }
 
 every wrapper of Stage is Stage {
+  const rules: [type_parts.Rule] = testable_rules<Self>(Self.facts.rules, [])
+
   fn snapped(self, path: Str, edit survey: Survey) -> Self? {
     start = survey.fields.size
     rebuilt(self, path, edit survey) catch unbuilt {
-      survey.refuse(path, start, Self.facts.rules, unbuilt.rule, (edit trial) => {
+      survey.refuse(path, start, rules, unbuilt.rule, (edit trial) => {
         _ = rebuilt(self, path, edit trial)
       })
 
@@ -329,6 +366,12 @@ every wrapper of Stage is Stage {
     }
   }
 
+  fn skipped_field(steps: [Text], edit seen: Set<Text>) -> Text? {
+    if not seen.add(Self.facts.full_name + steps.join("")) { return none }
+    for _<F> in Self { return F.skipped_field(steps, edit seen) }
+    none
+  }
+
   spec fn components(self, stage: Str, path: Str) -> [Component] {
     var found: List<Component> = []
     for inner in Self { found += self[inner].components(stage, path) }
@@ -341,10 +384,12 @@ every wrapper of Stage is Stage {
 }
 
 every record of Stage is Stage {
+  const rules: [type_parts.Rule] = testable_rules<Self>(Self.facts.rules, field_names<Self>())
+
   fn snapped(self, path: Str, edit survey: Survey) -> Self? {
     start = survey.fields.size
     rebuilt(self, path, edit survey) catch unbuilt {
-      survey.refuse(path, start, Self.facts.rules, unbuilt.rule, (edit trial) => {
+      survey.refuse(path, start, rules, unbuilt.rule, (edit trial) => {
         _ = rebuilt(self, path, edit trial)
       })
 
@@ -365,6 +410,26 @@ every record of Stage is Stage {
     } catch type_parts.Unmet(unmet) {
       fail Unbuilt { rule: unmet.rule }
     }
+  }
+
+  fn skipped_field(steps: [Text], edit seen: Set<Text>) -> Text? {
+    if not seen.add(Self.facts.full_name + steps.join("")) { return none }
+    if steps.first() is some(step) {
+      if Self.facts.skipped.has(step[1..]) { return "{Self.facts.name}{step}" }
+      for field<F> in Self {
+        if step[1..] == part_path("", field.name, field.index) {
+          return F.skipped_field(steps[1..], edit seen)
+        }
+      }
+    }
+
+    // The steps don't lead to one field, so any of them could be read.
+    if Self.facts.skipped.first() is some(name) { return "{Self.facts.name}.{name}" }
+    for _<F> in Self {
+      if F.skipped_field([], edit seen) is some(found) { return found }
+    }
+
+    none
   }
 
   spec fn components(self, stage: Str, path: Str) -> [Component] {

@@ -81,6 +81,7 @@ Limited?|
 Choice|
 END
 
+add_case 'data Case { x: Limited where it.fits() }'
 add_case 'data Case { x: Limited? } where (x?.limit else 0.0) > 0.0'
 add_case 'data Case { x: List<Limited> } where x.all(item => item.fits())'
 add_case 'data Case { x: Choice } where not (x is :one(item) and item.limit > 0.0)'

@@ -108,17 +108,3 @@ Reviewed is Stage {
 test "a record can lend its private fields, and skip one that can't be read" {
   expect outcome(Reviewed { r: 1_000, reviewers: Set.of(["Ann"]) }) == ["1 × 1 kΩ E24: s.r"]
 }
-
-type Limited { r: Resistor, limits: Set<Int> = Set.of([4_000]) }
-  where limits.all(limit => F64(r) <= F64(limit))
-
-Limited is Stage {
-  may read, build
-  skip limits
-}
-
-test "a condition sees a skipped field's default, and not its value" {
-  expect outcome(Limited { r: 2_950, limits: Set.of([2_960]) }) == ["1 × 3 kΩ E24: s.r"]
-  expect outcome(Limited { r: 4_300, limits: Set.of([4_500]) })
-    == ["s.r: snaps to 4.3 kΩ E24, out of range (limits.all(limit => F64(r) <= F64(limit)))"]
-}

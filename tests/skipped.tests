@@ -40,3 +40,26 @@ test "a range may reach past a skipped field" {
   expect outcome(holder(1_010)) == ["6 × 1 kΩ E24: {places.join(" ")}"]
   expect outcome(holder(4_950)).map(refusal => refusal.cut(':').0) == places
 }
+
+type Signed { r: Ohms<E24>, author: Text, reviewers: Set<Text> = Set() }
+  where author.contains("@"), author != "reviewers"
+
+Signed is Stage {
+  may read, build
+  skip reviewers
+}
+
+test "a word in a string doesn't name a field" {
+  expect outcome(Signed { r: 1_010, author: "ann@lab" }) == ["1 × 1 kΩ E24: s.r"]
+}
+
+type Nest = distinct List<Nest>
+type Branch = leaf | fork(Box<Branch>)
+
+data Recursive { nest: Nest, branch: Branch } where is_anything(nest), is_anything(branch)
+
+fn is_anything<T>(_value: T) -> Bool { true }
+
+test "the search for a skipped field ends in a type that holds itself" {
+  expect outcome(List<Recursive>()).is_empty()
+}
