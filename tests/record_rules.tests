@@ -60,3 +60,10 @@ test "a range that holds isn't reported because a later condition needs both fie
   expect outcome(MatchedLast { c: 4.5e-9, r1: 1_010, r2: 1_010 })
     == ["s.c: snaps to 4.7 nF E12, out of range (c <= 4.6e-9)"]
 }
+
+data Mixed { load: Ohms<E24>, r1: Ohms<E24>, r2: Ohms<E24> } where load <= 5_000 and r1 == r2
+
+test "fields that still match aren't blamed for a range that's in the same condition" {
+  expect outcome(Mixed { load: 4_950, r1: 1_010, r2: 1_010 })
+    == ["s.load: snaps to 5.1 kΩ E24, out of range (load <= 5_000 and r1 == r2)"]
+}
