@@ -14,6 +14,13 @@ type Inquiry {
   fields: [Field],
 }
 
+// How a rule fares in a trial. `breaks` holds all the paths that were snapped. It's `blocked` if
+// some other refusal always comes first.
+type Verdict = breaks(List<Text>) | holds | blocked
+
+// The most suspects that are tried in every combination, which takes twice as long for each.
+const max_combined = 8
+
 // Returns a refusal for each component that breaks one of the rules, in the order of the fields.
 // `broken` is the first rule that the snapped parts break together. It's none if a part was
 // refused, so that they couldn't be tried together. `attempt` builds the value under a trial.
@@ -23,32 +30,48 @@ fn Inquiry.refusals(self, broken: Int?, attempt: fn(edit Survey) fails Unbuilt) 
   var refusals = List<Refusal>()
   if broken is some(at) { refusals = @blame(at, attempt) }
   for at in (broken else -1) + 1..@rules.size {
-    if @breaking_trial(at, @paths_read(at), attempt) is not none {
-      refusals.append(@blame(at, attempt))
-    }
+    if @verdict(at, @paths_read(at), attempt) is :breaks(_) { refusals.append(@blame(at, attempt)) }
   }
 
   refusals.sort_by(refusal => @last_field_in(refusal.place.field) else @fields.size)
   refusals
 }
 
-// Refuses each value that breaks this rule alone. If none does, it refuses whatever holds them all.
+// Refuses each value that's at fault by itself. If none is, it refuses whatever holds them all.
 fn Inquiry.blame(self, at: Int, attempt: fn(edit Survey) fails Unbuilt) -> List<Refusal> {
   claim not result.is_empty()
 
   suspects = @suspects(at)
   if suspects.size > 1 {
-    culprits = suspects.filter(suspect => {
-      chosen = @breaking_trial(at, [copy suspect], attempt) else return false
-      suspects.all(other => other == suspect or not is_chosen(other, chosen))
-    })
-
+    culprits = @culprits(at, suspects, attempt)
     if not culprits.is_empty() { return culprits.map(culprit => @refusal(culprit, at)) }
   }
 
   var holder: Str = suspects.first() else @path
   for suspect in suspects { holder = shared_path(holder, suspect) }
   [@refusal(holder, at)]
+}
+
+// The suspects that break this rule alone, unless snapping others with them mends it. With
+// `load <= 5_000 and r1 == r2`, r1 breaks it alone, but only because r2 hasn't been snapped.
+fn Inquiry.culprits(
+  self,
+  at: Int,
+  suspects: [Text],
+  attempt: fn(edit Survey) fails Unbuilt,
+) -> List<Text> {
+  breakers = suspects.filter(suspect => {
+    :breaks(chosen) = @verdict(at, [copy suspect], attempt) else return false
+    suspects.all(other => other == suspect or not is_chosen(other, chosen))
+  })
+
+  if breakers.size > max_combined { return breakers }
+
+  // Each group has the other suspects, and some of the breakers.
+  var groups: List<List<Text>> = [suspects.filter(suspect => not breakers.has(suspect))]
+  for breaker in breakers { groups.append(groups.map(group => group + [copy breaker])) }
+  harmless = groups[1..].filter(group => @verdict(at, group, attempt) is :holds)
+  breakers.filter(breaker => not harmless.any(group => group.has(breaker)))
 }
 
 // The components that a rule may read. A list that it reads as a whole is one suspect, since a
@@ -65,30 +88,32 @@ fn Inquiry.suspects(self, at: Int) -> List<Text> {
   suspects.keys()
 }
 
-// Looks for a trial that snaps these paths and breaks this rule, and returns all that it snapped.
-// Another condition may break first, as `r1 == r2` does when only r1 is snapped. Then what that one
-// reads is snapped too, until there's nothing more to add.
-fn Inquiry.breaking_trial(
+// Tests this rule in a trial that snaps these paths. Another condition may break first, as
+// `r1 == r2` does when only r1 is snapped. Then what that one reads is snapped too, until there's
+// nothing more to add.
+fn Inquiry.verdict(
   self,
   at: Int,
   take paths: List<Text>,
   attempt: fn(edit Survey) fails Unbuilt,
-) -> List<Text>? {
+) -> Verdict {
   var chosen = paths
   loop {
     var trial = Survey { stage: @stage, only: chosen }
-    var in_the_way = List<Text>()
     attempt(edit trial) catch unbuilt {
-      match unbuilt.rule {
-        none => in_the_way = trial.refusals.map(refusal => refusal.place.field)
-        some(first) if first < at => in_the_way = @paths_read(first)
-        some(first) => return if first == at { chosen } else { none }
+      in_the_way = match unbuilt.rule {
+        none => trial.refusals.map(refusal => refusal.place.field)
+        some(first) if first < at => @paths_read(first)
+        some(first) => return if first == at { :breaks(chosen) } else { :holds }
       }
+
+      more = in_the_way.filter(path => not is_chosen(path, chosen))
+      if more.is_empty() { return :blocked }
+      chosen.append(more)
+      continue
     }
 
-    more = in_the_way.filter(path => not is_chosen(path, chosen))
-    if more.is_empty() { return none }
-    chosen.append(more)
+    return :holds
   }
 }
 

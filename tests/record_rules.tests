@@ -67,3 +67,17 @@ test "fields that still match aren't blamed for a range that's in the same condi
   expect outcome(Mixed { load: 4_950, r1: 1_010, r2: 1_010 })
     == ["s.load: snaps to 5.1 kΩ E24, out of range (load <= 5_000 and r1 == r2)"]
 }
+
+type Three = (Ohms<E24>, Ohms<E24>, Ohms<E24>)
+
+fn fit(three: Three) -> Bool { three.0 <= 5_000 and three.1 <= 5_000 and three.2 <= 5_000 }
+
+data Nine { a: Three, b: Three, c: Three } where fit(a) and fit(b) and fit(c)
+
+test "every field that breaks one condition is refused, however many there are" {
+  high: Three = (4_950, 4_950, 4_950)
+  places = ["s.a.0", "s.a.1", "s.a.2", "s.b.0", "s.b.1", "s.b.2", "s.c.0", "s.c.1", "s.c.2"]
+  (last, count) = each((Ohms<E24>(1_010), 8), (Ohms<E24>(4_950), 9))
+  refusals = outcome(Nine { a: high, b: high, c: (4_950, 4_950, last) })
+  expect refusals.map(refusal => refusal.cut(':').0) == places[..count]
+}
