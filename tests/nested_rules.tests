@@ -109,9 +109,15 @@ test "if matched fields share a condition, what holds them is refused" {
 
 data Banks { x: List<Inner>, y: List<Inner> } where x.all(fits), y.all(fits)
 
-test "each list that breaks a condition on all of it is refused" {
-  expect outcome(Banks { x: [fine, high], y: [high] }) == [
-    "s.x: the snapped values break a condition (x.all(fits))",
-    "s.y: the snapped values break a condition (y.all(fits))",
-  ]
+test "each item that breaks a condition on all of its list is refused" {
+  expect outcome(Banks { x: [fine, high], y: [high] })
+    == [too_high("s.x[1].r", "x.all(fits)"), too_high("s.y[0].r", "y.all(fits)")]
+}
+
+data Tapped { taps: Map<Text, Ohms<E24>> } where taps.has("low") and taps["low"] <= 5_000
+
+test "a range on a Map's entry is refused at that entry" {
+  taps: Map<Text, Ohms<E24>> = Map.of_pairs([("low", Ohms<E24>(4_950)), ("high", Ohms<E24>(4_950))])
+  expect outcome(Tapped { taps })
+    == [too_high("s.taps[low]", "taps.has(\"low\") and taps[\"low\"] <= 5_000")]
 }

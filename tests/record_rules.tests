@@ -48,9 +48,9 @@ test "a condition that only breaks when both fields snap is refused at the recor
 
 data Bank { taps: List<Ohms<E24>> where it.all(tap => tap <= 5_000) }
 
-test "a condition on a whole list is refused at the list" {
+test "a condition on a whole list is refused at the item that breaks it" {
   expect outcome(Bank { taps: [1_000, 4_950] })
-    == ["s.taps: the snapped values break a condition (it.all(tap => tap <= 5_000))"]
+    == ["s.taps[1]: snaps to 5.1 kΩ E24, out of range (it.all(tap => tap <= 5_000))"]
 }
 
 data MatchedLast { c: Farads<E12>, r1: Ohms<E24>, r2: Ohms<E24> }
