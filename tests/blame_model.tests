@@ -1,6 +1,12 @@
-// Draws stages whose one condition has both ranges and relations between other fields, and checks
-// that the refusals name just the fields that are out of range.
-import partsheet { E24, Ohms, Sheet }
+// Draws stages whose conditions each read several components, and checks that the refusals name
+// just the ones that are out of range.
+import partsheet { E24, Ohms, Sheet, Stage }
+
+fn refused_fields(stage: any Stage) -> List<Text> {
+  var sheet = Sheet.new()
+  sheet.add("s", stage) catch e { return e.refusals.map(refusal => refusal.place.field) }
+  []
+}
 
 type Relation = unrelated | pair | triple | double | rising | below_sum
 
@@ -45,13 +51,59 @@ test "a refusal names just the fields that are out of range" {
           continue
         }
 
-        var sheet = Sheet.new(), refused = List<Text>()
-        sheet.add("s", Tangled { relation, x: x.0, a: a.0, y: y.0, b: b.0, z: z.0 }) catch e {
-          refused = e.refusals.map(refusal => refusal.place.field)
-        }
-
-        expect refused.join(" ") == expected.join(" ")
+        stage = Tangled { relation, x: x.0, a: a.0, y: y.0, b: b.0, z: z.0 }
+        expect refused_fields(stage).join(" ") == expected.join(" ")
       }
     }
   }
+}
+
+type Band = low | high
+
+const last = 2
+
+// Each condition gets at its items in another way.
+data Collections {
+  row: List<Ohms<E24>> where it.all(r => r <= 5_000),
+  pairs: List<(Ohms<E24>, Ohms<E24>, Ohms<E24>)>,
+  array: [Ohms<E24>; 3],
+  bands: Map<Band, Ohms<E24>>,
+  taps: Map<Int, Ohms<E24>>,
+}
+  where pairs.all(pair => pair.0 == pair.1 and pair.2 <= 5_000),
+    array[last] <= 5_000,
+    bands[:low] <= 5_000,
+    (taps.get(-1) else 1_000) <= 5_000
+
+// An ideal value, which snaps over 5 kΩ if it's high.
+fn ideal(is_high: Bool) -> Ohms<E24> {
+  if is_high { 4_950 } else { 1_010 }
+}
+
+test "a refusal names just the items that are out of range" (row: [Bool; 8], rest: [Bool; 9]) {
+  stage = Collections {
+    row: row.map(ideal),
+    pairs: rest[0..2].map(is_high => (ideal(true), ideal(true), ideal(is_high))),
+    array: [ideal(rest[2]), ideal(rest[3]), ideal(rest[4])],
+    bands: Map.of_pairs([(Band.low, ideal(rest[5])), (Band.high, ideal(rest[6]))]),
+    taps: Map.of_pairs([(-1, ideal(rest[7])), (1, ideal(rest[8]))]),
+  }
+
+  var expected = List<Text>()
+  for at, is_high in row {
+    if is_high { expected.push("row[{at}]") }
+  }
+
+  limited = [
+    (0, "pairs[0].2"),
+    (1, "pairs[1].2"),
+    (4, "array[2]"),
+    (5, "bands[low]"),
+    (7, "taps[-1]"),
+  ]
+  for (at, place) in limited {
+    if rest[at] { expected.push(place) }
+  }
+
+  expect refused_fields(stage) == expected
 }
