@@ -20,7 +20,7 @@
 - A component with no `where` has no limits, and a series goes on through every decade.
 - A stage's refusals are reported together. But a condition may only be reported once the other refusals on the fields that it reads are mended, or on the fields that those have to match.
 - A condition on a record is refused at each component that breaks it alone, however deeply that's nested. One that only has to match another isn't blamed if snapping them together mends it, unless more than 8 break that one condition alone. If none is at fault, it's refused at the innermost value that holds all the components that it reads.
-- A condition that goes through a whole list, array or Map is refused there, and not at an item. One that names an item by a literal index, or is on the item's own type, is refused at the item.
+- A condition that goes through a list, an array or a Map is refused at each item that breaks it alone. It's refused at the list if that has over 100 components, or if more than 8 break the condition alone. A range on the item's own type is always refused at the item.
 - A refusal quotes the condition's message if it has one, and otherwise its source.
 - A condition could read a skipped field if it names that field, or uses the whole of a value that holds one, as a helper, a method or `all` does. That stops the build, whether or not it really reads the field.
 - Resistors come before capacitors, each by rising value, and then from the coarsest series to the finest. Stages are listed in the order that they were added.

@@ -21,6 +21,9 @@ type Verdict = breaks(List<Text>) | holds | blocked
 // The most suspects that are tried in every combination, which takes twice as long for each.
 const max_combined = 8
 
+// The most components in one value that are tried one by one, which takes quadratic time.
+const max_itemized = 100
+
 // Returns a refusal for each component that breaks one of the rules, in the order of the fields.
 // `broken` is the first rule that the snapped parts break together. It's none if a part was
 // refused, so that they couldn't be tried together. `attempt` builds the value under a trial.
@@ -65,7 +68,10 @@ fn Inquiry.culprits(
     suspects.all(other => other == suspect or not is_chosen(other, chosen))
   })
 
-  if breakers.size > max_combined { return breakers }
+  // There are too many to tell which of a list's items only had to match, so the list stands in.
+  if breakers.size > max_combined {
+    return Set.of(breakers.map(breaker => copy collection_path(breaker, @path))).keys()
+  }
 
   // Each group has the other suspects, and some of the breakers.
   var groups: List<List<Text>> = [suspects.filter(suspect => not breakers.has(suspect))]
@@ -74,14 +80,13 @@ fn Inquiry.culprits(
   breakers.filter(breaker => not harmless.any(group => group.has(breaker)))
 }
 
-// The components that a rule may read. A list that it reads as a whole is one suspect, since a
-// trial for each item would take quadratic time.
+// The components that a rule may read. In a large value, each list is one suspect.
 fn Inquiry.suspects(self, at: Int) -> List<Text> {
   var suspects = Set<Text>()
   for outer in @paths_read(at) {
-    for field in @fields {
-      inner = field.place.field
-      if is_within(inner, outer) { suspects.add(collection_path(inner, outer)) }
+    inside = @fields.map(field => field.place.field[..]).filter(inner => is_within(inner, outer))
+    for inner in inside {
+      suspects.add(if inside.size <= max_itemized { inner } else { collection_path(inner, outer) })
     }
   }
 

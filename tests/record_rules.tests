@@ -53,6 +53,25 @@ test "a condition on a whole list is refused at the item that breaks it" {
     == ["s.taps[1]: snaps to 5.1 kΩ E24, out of range (it.all(tap => tap <= 5_000))"]
 }
 
+test "a list stands in for its items if it's long, or if many of them break its condition" {
+  (high, fine, is_itemized) = each((8, 92, true), (9, 0, false), (1, 100, false))
+  taps = List.filled(high, Ohms<E24>(4_950)) + List.filled(fine, Ohms<E24>(1_010))
+  places: List<Text> = if is_itemized {
+    List.filled_by(high, at => "s.taps[{at}]")
+  } else {
+    ["s.taps"]
+  }
+
+  expect outcome(Bank { taps }).map(refusal => "{refusal.cut(':').0}") == places
+}
+
+data Total { taps: List<Ohms<E24>> } where taps.sum(tap => F64(tap)) <= 10_100.0
+
+test "a list is refused if its items only break a condition together" {
+  expect outcome(Total { taps: [4_950, 4_950] })
+    == ["s.taps: the snapped values break a condition (taps.sum(tap => F64(tap)) <= 10_100.0)"]
+}
+
 data MatchedLast { c: Farads<E12>, r1: Ohms<E24>, r2: Ohms<E24> }
   where c <= 4.6e-9, r1 <= 5_000, r1 == r2
 
