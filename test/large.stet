@@ -7,6 +7,7 @@ const count = 100_000
 data Section { r: Ohms<E24>, c: Farads<E12> } where r <= 5_000, c <= 1e-6
 data Bank { taps: List<Ohms<E24>> where it.all(tap => tap <= 5_000) }
 data Ladder { sections: List<Section>, load: Ohms<E24> } where load <= 5_000, sections.size > 0
+data Chain { r: Ohms<E24>, next: Box<Chain>? } where r <= 5_000
 
 fn check(stage: any Stage, parts: Int, refusals: Int) {
   started = Clock.monotonic()
@@ -23,4 +24,8 @@ fn main() {
   check(Ladder { sections: fine, load: 1_010 }, parts: 2 * count + 1, refusals: 0)
   check(Ladder { sections: high, load: 4_950 }, parts: 0, refusals: count + 1)
   check(Bank { taps: List.filled(count, Ohms<E24>(4_950)) }, parts: 0, refusals: 1)
+
+  var chain = Chain { r: 4_950, next: none }
+  for _ in 1..4_000 { chain = Chain { r: 1_010, next: Box.of(chain) } }
+  check(chain, parts: 0, refusals: 1)
 }
