@@ -9,6 +9,19 @@ data Bank { taps: List<Ohms<E24>> where it.all(tap => tap <= 5_000) }
 data Ladder { sections: List<Section>, load: Ohms<E24> } where load <= 5_000, sections.size > 0
 data Chain { r: Ohms<E24>, next: Box<Chain>? } where r <= 5_000
 
+// Its banks take many trials, and none of those has to go through the rest.
+data Beside<Rest> { rest: Rest, banks: [List<Ohms<E24>>; 8] }
+  where fits(banks[0]),
+    fits(banks[1]),
+    fits(banks[2]),
+    fits(banks[3]),
+    fits(banks[4]),
+    fits(banks[5]),
+    fits(banks[6]),
+    fits(banks[7])
+
+fn fits(taps: [Ohms<E24>]) -> Bool { taps.all(tap => tap <= 5_000) }
+
 fn check(stage: any Stage, parts: Int, refusals: Int) {
   started = Clock.monotonic()
   var sheet = Sheet.new(), refused = 0
@@ -28,4 +41,10 @@ fn main() {
   var chain = Chain { r: 4_950, next: none }
   for _ in 1..4_000 { chain = Chain { r: 1_010, next: Box.of(chain) } }
   check(chain, parts: 0, refusals: 1)
+
+  bank = List.filled(8, Ohms<E24>(4_950)) + List.filled(92, Ohms<E24>(1_010))
+  banks = [bank, bank, bank, bank, bank, bank, bank, bank]
+  by_number = Map.of_pairs(List.filled_by(count, at => (at, fine[at])))
+  check(Beside { rest: fine, banks }, parts: 0, refusals: 64)
+  check(Beside { rest: by_number, banks }, parts: 0, refusals: 64)
 }
