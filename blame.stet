@@ -125,7 +125,7 @@ fn Inquiry.verdict(
 fn is_chosen(path: Str, chosen: [Text]) -> Bool { chosen.any(outer => is_within(path, outer)) }
 
 fn Inquiry.paths_read(self, at: Int) -> List<Text> {
-  paths_read(@rule(at).source, @path, @fields.map(field => field.place.field))
+  paths_read(@rule(at).source, @path, @fields.map(field => field.place.field[..]))
 }
 
 fn Inquiry.refusal(self, path: Str, at: Int) -> Refusal {

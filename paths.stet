@@ -32,7 +32,7 @@ pub fn collection_path(inner: Str, outer: Str) -> Str {
 // Returns the values that a condition may read, of those that hold any of the `components`. The
 // condition belongs to the value at `path`. It can only get at a part by naming it, so this may
 // return too much, but never too little.
-pub fn paths_read(condition: Str, path: Str, components: [Text]) -> List<Text> {
+pub fn paths_read(condition: Str, path: Str, components: [Str]) -> List<Text> {
   var found = List<Text>()
   for mention in mentions(condition) {
     is_whole = mention[0] is ".it" | ".self"

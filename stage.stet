@@ -89,6 +89,12 @@ fn Survey.snap(edit self, path: Str, kind: Kind, series: Series, ideal: F64) -> 
   part.to_float()
 }
 
+// Whether this is a trial that snaps nothing in the value at `path`, which can then stay as it is.
+fn Survey.passes_over(self, path: Str) -> Bool {
+  @only is some(chosen)
+    and not chosen.any(other => is_within(path, other) or is_within(other, path))
+}
+
 // Records why the value at `path` breaks its own rules. Its components are the fields from `start`
 // on, and Inquiry.refusals explains the rest.
 fn Survey.refuse(
@@ -190,6 +196,8 @@ fn snapped_items<T: Stage>(items: [T], path: Str, edit survey: Survey) -> List<T
 
   claim if survey.only is none { identical(result, items_as_built(items)) }
 
+  if survey.passes_over(path) { return copy items }
+
   var accepted = List<T>()
   for at, item in items {
     // An item is missing exactly when there's a new refusal.
@@ -208,6 +216,8 @@ fn snapped_items<T: Stage>(items: [T], path: Str, edit survey: Survey) -> List<T
 
 Map<K: Key + Shown + Owned + Copy, V: Stage> is Stage {
   fn snapped(self, path: Str, edit survey: Survey) -> Map<K, V>? {
+    if survey.passes_over(path) { return self }
+
     var accepted = List<V>()
     for at in 0..@size {
       invariant accepted.size <= at and survey.follows(old survey, accepted.size == at)
@@ -292,6 +302,8 @@ every Decimal is Stage {
 // Only the case that a value has is read, so an optional component counts only if it's there.
 every variant of Stage is Stage {
   fn snapped(self, path: Str, edit survey: Survey) -> Self? {
+    if survey.passes_over(path) { return self }
+
     var is_whole = true
     snapped = match self {
       for case(values) => case {
@@ -387,6 +399,8 @@ every record of Stage is Stage {
   const rules: [type_parts.Rule] = testable_rules<Self>(Self.facts.rules, field_names<Self>())
 
   fn snapped(self, path: Str, edit survey: Survey) -> Self? {
+    if survey.passes_over(path) { return self }
+
     start = survey.fields.size
     rebuilt(self, path, edit survey) catch unbuilt {
       survey.refuse(path, start, rules, unbuilt.rule, (edit trial) => {
