@@ -65,6 +65,26 @@ pub fn add_amplifier(edit sheet: Sheet, name: Str, stage: Amplifier) fails Refus
   sheet.add(name, stage)
 }
 
+pub type OneOfEach = (Ohms<E3>, Ohms<E6>, Ohms<E12>, Ohms<E24>, Ohms<E48>, Ohms<E96>, Ohms<E192>)
+
+// The reader's claims look up a unit's series just as its code does, so this spells each one out.
+pub fn sheet_of_each(stage: OneOfEach) -> Sheet fails Refused {
+  claim if succeeds {
+    result.fields.size == 7
+      and result.fields[0].part.series == :e3
+      and result.fields[1].part.series == :e6
+      and result.fields[2].part.series == :e12
+      and result.fields[3].part.series == :e24
+      and result.fields[4].part.series == :e48
+      and result.fields[5].part.series == :e96
+      and result.fields[6].part.series == :e192
+  }
+
+  var sheet = Sheet.new()
+  sheet.add("s", stage)
+  sheet
+}
+
 spec fn is_field(field: Field, stage: Str, path: Str, part: Part?) -> Bool {
   field.place.stage == stage and field.place.field == path and field.part == part
 }

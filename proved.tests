@@ -25,3 +25,5 @@ test "an amplifier is accepted or refused by its snapped values" {
   expect add_amplifier(edit sheet, "s", Amplifier { load: 4_900, input }) succeeds
   expect add_amplifier(edit sheet, "s", Amplifier { load: 4_950, input }) fails Refused { .. }
 }
+
+expect sheet_of_each((611, 611, 611, 611, 611, 611, 611)).lines().size == 7
