@@ -6,6 +6,10 @@
 - **What happens to the other fields of a stage that has a refused value?** The whole stage stays off the sheet, so that nobody orders half of it without noticing.
 - **What about an ideal value that's already outside its range?** The spec speaks of rounding that leaves the range. A range is a `where`, so such a value can't be put in the record at all, even if it would snap back inside. It's stopped in the caller's code, and isn't a refusal.
 - **Does a condition between fields, such as `low < high`, count as a range?** It's taken to, since the parts would otherwise make a stage that its own type rules out.
+- **Should a range that's a `claim` on the whole record stop the build?** Stet doesn't run `claim @fits()` unless `fits` is a spec function, so a value that breaks it gets past rule 3 in a program that was never proved. The user's `stet prove` and release do turn it down. The package can't tell which claims run, so the other choice is to refuse every claim, including those that work.
+- **Must one call report every refusal?** It's taken not to. A condition that also reads a refused field is only reported once that's mended. The stage stays off the sheet either way.
+- **Should a range's end allow for a float's error?** It doesn't, so `it >= 2.2 * 1e-9` refuses 2.2 nF, just as the user's own type does.
+- **Is a `table`'s column a component?** It's taken not to be, since it isn't a field, and the package can't see it. Nor can it see a component in a field that the user skips. Those are the two ways round rule 5.
 
 ## Rules that must always hold
 1. Every value on my sheet can be bought: it belongs to the series that its field names.

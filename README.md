@@ -33,8 +33,9 @@ Qty  Part        Value  Series  Stages
 demo/main.stet works out a whole filter. Build it with `stet build demo/main.stet`.
 
 ### Describing a stage
-- **A component** is a field whose unit is `Ohms<S>` or `Farads<S>`, where S is E3, E6, E12, E24, E48, E96 or E192. A plain `F64` isn't one, and is passed over like the stage's other data.
-- **Its range** is a `where`, on its type, on the field, on its record or on a record further out, as in `where input.r <= 5e3`. The ideal value has to meet that too, so `Resistor(x)` panics if x is outside it. For a computed value that may be, use `Resistor.of(x)`, which returns none.
+- **A component** is a field whose unit is `Ohms<S>` or `Farads<S>`, where S is E3, E6, E12, E24, E48, E96 or E192. A plain `F64` isn't one, and is passed over like the stage's other data. So is a column of a `table`.
+- **Its range** is a `where`, on its type, on the field, on its record or on a record further out, as in `where input.r <= 5e3`. The ideal value has to meet that too, so `Resistor(x)` panics if x is outside it. For a computed value that may be, use `Resistor.of(x)`, which returns none. Write a range's ends out, as in `2.2e-9`, since `2.2 * 1e-9` is a slightly larger float and rules out 2.2 nF.
+- **Prefer a `where` to a `claim`.** A claim on a record is a range only if Stet can run it, and it doesn't run one that passes self to a plain function or method, or calls a recursive spec function. Only your own `stet prove` catches a value that breaks one of those.
 - **Components can be at any depth,** in records, tuples, lists, arrays, a Map's values, optionals and variants. A place then looks like `ladder.sections[2].shunt`.
 - **A record that can't be read stops your build.** Unless it's a `data` record, it needs the line `MyStage is partsheet.Stage { may read, build }`. Add `skip name` there for a field of a type that the package doesn't know, such as a Set. That field needs a default, and mustn't hold a component. A condition that could read it stops your build too, since it couldn't be tested.
 
@@ -50,16 +51,16 @@ demo/main.stet works out a whole filter. Build it with `stet build demo/main.ste
 ## What's proved
 - Every part's value belongs to its series, as series.stet lists them.
 - Snapping a positive value gives a part of the kind and series that were asked for. No member of that series, in any decade, is closer, and a tie goes to the lower one. The value is the decimal that the standard library gives for the float.
-- When `sheet.add` succeeds, it has added one field for each component of the stage, and nothing else. Each has its own place, and the nearest part of its own kind and series.
-- `sheet.add` succeeds exactly when every component has a nearest part, and those parts' `to_float()` values meet all the conditions of the stage's types. Otherwise it fails with at least one refusal, and the sheet is unchanged.
+- When `sheet.add` succeeds, it has added one field for each component of the stage, and nothing else. Each is at its component's place, with the nearest part of that one's kind and series.
+- `sheet.add` succeeds exactly when every component has a nearest part, and those parts' `to_float()` values meet every `where` of the stage's types. Otherwise it fails with at least one refusal, and the sheet is unchanged.
 - Of the fields on a sheet, each one's part is on exactly one line. A line's quantity is the number of fields with that part, and its places are just theirs.
 
-**Where the proofs stop.** The two about `sheet.add` are proved for the stage types in proved.stet and the demo. Between them those have every shape and every series, and a range in each place where one can be written, but no skipped field. Your own types go through the same code, and aren't proved separately. The proofs are about calls that return, so they don't rule out a panic, such as one in a condition of yours.
+**Where the proofs stop.** The two about `sheet.add` are proved for the stage types in proved.stet and the demo. Between them those have every shape and every series, and a range in each place where one can be written, but no skipped field, and no range that's a `claim`. Your own types go through the same code, and aren't proved separately. The proofs are about calls that return, so they don't rule out a panic, such as one in a condition of yours.
 
-**Checked on every call, for any type:** each value is built again from its snapped parts, and has to meet its own conditions before the stage can reach the sheet. If one were ever turned down with no refusal, `add` would panic and add nothing.
+**Checked on every call, for any type:** each value is built again from its snapped parts, and has to meet its own `where`, and the claims that Stet can run, before the stage can reach the sheet. If one were ever turned down with no refusal, `add` would panic and add nothing.
 
 **Only tested:**
-- Which place and condition a range's refusal names, and that every field at fault gets one.
+- Which place and condition a range's refusal names, that every field at fault gets one, and that the others don't. NOTES.md has the exceptions.
 - That `to_float()` is the part's value, and that the tables follow the IEC 60063 formula and its known exceptions.
 - The order of the lines, and the text of the table.
 - That a record which can't be read stops your build, as does a condition that could read a skipped field, and that very long stages stay fast.

@@ -51,3 +51,26 @@ expect_refused 'data Hiding { counts: Map<Resistor, Int> }' 'Hiding { counts: Ma
 expect_refused 'type Hiding { r: Resistor, limit: F64 = 1e6 } where F64(r) <= limit
 Hiding is partsheet.Stage { may read, build; skip limit }' 'Hiding { r: 4_950, limit: 5_000 }' \
   'could read the skipped field `Hiding.limit`'
+
+# Stet doesn't run a claim that calls a plain method on self, so the package can't test a range
+# that's written that way. It's the importer's own proof that has to turn it down.
+cat > src/main.stet <<'END'
+import local/partsheet { E24, Ohms, Sheet, Stage }
+
+type Claimed { r: Ohms<E24> }
+  claim @fits()
+
+fn Claimed.fits(self) -> Bool { @r <= 5_000 }
+
+Claimed is Stage { may read, build }
+
+fn main() {
+  var sheet = Sheet.new()
+  sheet.add("s", Claimed { r: 4_950 })
+}
+END
+if stet prove > errors 2>&1 || ! grep -q '^src/main.stet:4: this claim is false' errors; then
+  echo "expected the claim that can't be tested to be reported as false"
+  cat errors
+  exit 1
+fi
