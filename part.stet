@@ -1,10 +1,11 @@
-// A resistor or a capacitor that can be ordered.
+// A resistor or a capacitor that can be ordered, and a pair of them.
 import ./series { Series }
-import ./snap { Ideal, Standard, is_as_good, snap }
+import ./snap { Ideal, Standard, is_as_good, is_as_good_a_pair, is_pair, snap, snap_pair }
 
-pub table Kind | symbol: Str {
-  resistor     | "Ω"
-  capacitor    | "F"
+// `wiring` is how two are joined so that their values add.
+pub table Kind | symbol: Str | wiring: Str {
+  resistor     | "Ω"         | "in series"
+  capacitor    | "F"         | "in parallel"
 }
 
 // The series is part of a part's identity, since it stands for a tolerance.
@@ -55,4 +56,60 @@ table prefix_for(power: Int) -> Str? {
 
 Part is Shown {
   fn text(self) -> Text { "{@value_text()} {@series}" }
+}
+
+// Two parts whose values add. The smaller is at least a hundredth of the larger.
+pub type Pair { pub readonly larger: Part, pub readonly smaller: Part }
+  claim @larger.kind == @smaller.kind and @larger.series == @smaller.series
+  claim is_pair(@larger.value, @smaller.value)
+
+// Returns the pair whose sum is nearest to an ideal value, or none unless that's positive and
+// finite.
+pub fn Pair.nearest(kind: Kind, series: Series, ideal: F64) -> Pair? {
+  claim (result is not none) == (ideal.decimal_digits() is some((digits, _)) and digits > 0)
+  claim if result is some(pair) { pair.larger.kind == kind and pair.larger.series == series }
+  claim if result is some(pair) and ideal.decimal_digits() is some((digits, exponent)) {
+    every first in series.mantissas {
+      every second in series.mantissas {
+        every first_decade: Int, second_decade: Int {
+          is_as_good_a_pair(
+            Ideal { digits, exponent },
+            pair.larger.value,
+            pair.smaller.value,
+            first,
+            first_decade,
+            second,
+            second_decade,
+          )
+        }
+      }
+    }
+  }
+
+  (larger, smaller) = snap_pair(try Ideal.from_float(ideal), series)
+  Pair {
+    larger: Part { kind, series, value: larger },
+    smaller: Part { kind, series, value: smaller },
+  }
+}
+
+// The sum in ohms or farads. It's the same float as the sum written out, such as 4.3e-9, which
+// adding the parts' floats needn't give.
+pub fn Pair.to_float(self) -> F64 {
+  (digits, exponent) = @sum()
+  F64.from_decimal(digits, exponent)
+}
+
+// The exact sum, as digits and a power of ten.
+internal fn Pair.sum(self) -> (Int, Int) {
+  (larger, smaller) = (@larger.value, @smaller.value)
+  scale = Int(10).pow(larger.exponent - smaller.exponent)
+  (larger.mantissa * scale + smaller.mantissa, smaller.exponent)
+}
+
+// Such as "4.7 nF + 390 pF".
+pub fn Pair.value_text(self) -> Text { "{@larger.value_text()} + {@smaller.value_text()}" }
+
+Pair is Shown {
+  fn text(self) -> Text { "{@value_text()} {@larger.series}" }
 }

@@ -42,3 +42,34 @@ test "every printed value reads back as the part's value" {
     expect "{number}e{power}".to_float() == value
   }
 }
+
+fn paired(kind: Kind, series: Series, ideal: F64) -> Text {
+  "{Pair.nearest(kind, series, ideal) else return "none"}"
+}
+
+test paired {
+  :capacitor, :e12, 5.07e-9 => "4.7 nF + 390 pF E12"
+  :capacitor, :e12, 2e-9    => "1 nF + 1 nF E12"
+  // This is halfway between 4,980 and 5,000.
+  :resistor, :e24, 4_990.0  => "4.3 kΩ + 680 Ω E24"
+  // 4.7 kΩ + 300 Ω has the same sum.
+  :resistor, :e24, 4_998.0  => "3 kΩ + 2 kΩ E24"
+  // 5.1 Ω is too small to go with 1 kΩ, but 10 Ω isn't.
+  :resistor, :e24, 1_005.0  => "910 Ω + 91 Ω E24"
+  :resistor, :e3, 1_010.0   => "1 kΩ + 10 Ω E3"
+  :resistor, :e3, 999.0     => "1 kΩ + 10 Ω E3"
+  :resistor, :e3, 7_000.0   => "4.7 kΩ + 2.2 kΩ E3"
+  :resistor, :e3, 5e-324    => "4.7e-324 Ω + 220e-327 Ω E3"
+  :resistor, :e3, 1.7e308   => "100e306 Ω + 47e306 Ω E3"
+  :resistor, :e24, 0.0      => "none"
+}
+
+test "a pair's value is its sum as written out, whatever its parts' floats add up to" {
+  for digits in [43, 69, 147, 4_747] {
+    for exponent in -20..=20 {
+      sum = F64.from_decimal(digits, exponent)
+      pair = Pair.nearest(:capacitor, :e6, sum) else panic("it's positive")
+      expect pair.to_float() == sum
+    }
+  }
+}

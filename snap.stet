@@ -1,5 +1,7 @@
 // Finds the member of a series that's nearest to a value. It works on integer mantissas, so that a
 // tie is exactly a tie.
+part snap_pair
+
 import ./series { Mantissa, Series }
 
 // Any positive F64 prints with at most 17 digits.
@@ -22,23 +24,33 @@ pub fn Ideal.from_float(value: F64) -> Ideal? {
   if digits > 0 { Ideal { digits, exponent } } else { none }
 }
 
-pub fn snap(ideal: Ideal, series: Series) -> Standard {
-  claim series.mantissas.has(result.mantissa)
-  claim every mantissa in series.mantissas {
-    every exponent: Int { is_as_good(ideal, result, mantissa, exponent) }
-  }
+// The same value as 17 digits and an exponent, which puts it in the same decade as the mantissas at
+// their place.
+pub fn Ideal.widened(self) -> (Int, Int) {
+  claim 100 * mantissa_place <= result.0 < digits_limit
+  claim @exponent - 16 <= result.1 <= @exponent
+  claim result.0 == in_units(@digits, @exponent, result.1)
 
-  // With 17 digits, the ideal is in the same decade as the mantissas at their place.
-  var digits: Int = ideal.digits, exponent: Int = ideal.exponent
+  var digits: Int = @digits, exponent: Int = @exponent
   while digits < 100 * mantissa_place {
-    invariant digits == in_units(ideal.digits, ideal.exponent, exponent)
-    invariant ideal.exponent - exponent <= 16
+    invariant digits == in_units(@digits, @exponent, exponent)
+    invariant @exponent - exponent <= 16
     decreases digits_limit - digits
 
     digits *= 10
     exponent -= 1
   }
 
+  (digits, exponent)
+}
+
+pub fn snap(ideal: Ideal, series: Series) -> Standard {
+  claim series.mantissas.has(result.mantissa)
+  claim every mantissa in series.mantissas {
+    every exponent: Int { is_as_good(ideal, result, mantissa, exponent) }
+  }
+
+  (digits, exponent) = ideal.widened()
   nearest = nearest_in_decade(digits, series.mantissas)
   chosen = if nearest == 1000 {
     Standard { mantissa: 100, exponent: exponent + 15 }

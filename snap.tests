@@ -64,3 +64,46 @@ test "snapping agrees with a search of every decade" (ohms: Ohms, series: Series
   nearest = members.min_by(member => (member - ohms).abs()) else panic("there are members")
   expect snapped(F64(ohms), series) == F64(nearest)
 }
+
+// Every pair whose larger part is from 1e4 to 1e9, as its sum and its larger part, rising.
+fn all_pairs(series: Series) -> List<(Int, Int)> {
+  var members = List<Int>(), pairs = List<(Int, Int)>()
+  for decade in 0..=6 {
+    for mantissa in series.mantissas { members.push(mantissa * Int(10).pow(decade)) }
+  }
+
+  for larger in members.filter(member => member >= 10_000) {
+    for smaller in members {
+      if smaller <= larger <= 100 * smaller { pairs.push((larger + smaller, larger)) }
+    }
+  }
+
+  pairs.sorted()
+}
+
+fn snapped_pair(digits: Int, exponent: Int, series: Series) -> (Int, Int) {
+  (larger, smaller) = snap_pair(Ideal { digits, exponent }, series)
+  [high, low] = [larger, smaller].map(member => {
+    member.mantissa * Int(10).pow(member.exponent - exponent)
+  }) else panic("there are two")
+
+  (high + low, high)
+}
+
+test "every sum in a decade gets its most equal pair, up to halfway to the next sum" {
+  set_time_limit(120s)
+  series = each(Series.all)
+  exponent = each(-18, 0)
+
+  // The first pair with each sum is the most nearly equal.
+  var pairs = all_pairs(series)
+  pairs.dedup_by(pair => pair.0)
+  for at in 1..pairs.size {
+    (below, above) = (pairs[at - 1], pairs[at])
+    if above.0 < 1_000_000 or below.0 > 10_000_000 { continue }
+
+    halfway = (below.0 + above.0) / 2
+    for ideal in [below.0, halfway] { expect snapped_pair(ideal, exponent, series) == below }
+    expect snapped_pair(halfway + 1, exponent, series) == above
+  }
+}
