@@ -98,7 +98,7 @@ pub spec fn is_as_good(ideal: Ideal, chosen: Standard, mantissa: Int, exponent: 
 }
 
 // How many times 10^unit goes into digits × 10^exponent.
-spec fn in_units(digits: Int, exponent: Int, unit: Int) -> Int {
+pub spec fn in_units(digits: Int, exponent: Int, unit: Int) -> Int {
   digits * Int(10).power(exponent - unit)
 }
 
