@@ -131,8 +131,9 @@ fn Inquiry.paths_read(self, at: Int) -> List<Text> {
 fn Inquiry.refusal(self, path: Str, at: Int) -> Refusal {
   rule = @rule(at)
   condition: Text = rule.message else rule.source
-  reason: Reason = if @fields.first_where(field => field.place.field == path) is some(field) {
-    :out_of_range(field.part, condition)
+  reason: Reason = if @fields.first_where(field => field.place.field == path)?.choice
+      is some(:single(part)) {
+    :out_of_range(part, condition)
   } else {
     :broken_condition(condition)
   }

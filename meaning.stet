@@ -1,19 +1,25 @@
 // The words that the claims about reading a stage are written in. None of this runs.
 part of partsheet
 
-// A resistor or a capacitor in a stage. It has no part unless its value is positive and finite.
-internal spec data Component { stage: Text, path: Text, part: Part? }
+// A resistor or a capacitor in a stage. It has no choice unless its value is positive and finite.
+internal spec data Component { stage: Text, path: Text, choice: Choice? }
 
 internal spec fn listed(fields: [Field]) -> [Component] {
   fields.map(field => Component {
     stage: field.place.stage,
     path: field.place.field,
-    part: field.part,
+    choice: field.choice,
   })
 }
 
 spec fn component(stage: Str, path: Str, kind: Kind, series: Series, ideal: F64) -> [Component] {
-  [Component { stage, path, part: Part.nearest(kind, series, ideal) }]
+  [
+    Component {
+      stage,
+      path,
+      choice: Part.nearest(kind, series, ideal).map(part => Choice.single(part)),
+    },
+  ]
 }
 
 // This is apart from part_path, so that a slip in one doesn't change the other.

@@ -8,12 +8,13 @@ part blame, meaning, skipped, stage
 
 import type_parts { Array, Each, Optional }
 import unicode
+import ./choice { Choice }
 import ./part
 import ./paths { collection_path, is_within, mentions, part_path, paths_read, shared_path }
 import ./refusal
 import ./series
 import ./snap
-import ./tally { Field, is_tally_of, tally }
+import ./tally { Field, is_tally_of, soldered, tally }
 
 pub type Kind = part.Kind
 pub type Line = tally.Line
@@ -60,7 +61,7 @@ fn Sheet.add_survey(edit self, take survey: Survey, is_accepted: Bool) fails Ref
 
 // Returns a line for each part, with resistors before capacitors, each by rising value.
 pub fn Sheet.lines(self) -> List<Line> {
-  claim is_tally_of(result, @fields)
+  claim is_tally_of(result, soldered(@fields))
 
   tally(@fields)
 }

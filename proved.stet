@@ -1,7 +1,7 @@
 // This file is only here for its proofs, and the package's users can't import it. The claims about
 // reading a record or a variant are proved for each type that's read, so this reads every shape.
 import ./partsheet {
-  E3, E6, E12, E24, E48, E96, E192, Farads, Ohms, Part, Refused, Sheet, Stage, listed,
+  E3, E6, E12, E24, E48, E96, E192, Farads, Ohms, Part, Refused, Series, Sheet, Stage, listed,
 }
 import ./tally { Field }
 
@@ -71,13 +71,13 @@ pub type OneOfEach = (Ohms<E3>, Ohms<E6>, Ohms<E12>, Ohms<E24>, Ohms<E48>, Ohms<
 pub fn sheet_of_each(stage: OneOfEach) -> Sheet fails Refused {
   claim if succeeds {
     result.fields.size == 7
-      and result.fields[0].part.series == :e3
-      and result.fields[1].part.series == :e6
-      and result.fields[2].part.series == :e12
-      and result.fields[3].part.series == :e24
-      and result.fields[4].part.series == :e48
-      and result.fields[5].part.series == :e96
-      and result.fields[6].part.series == :e192
+      and is_from(result.fields[0], :e3)
+      and is_from(result.fields[1], :e6)
+      and is_from(result.fields[2], :e12)
+      and is_from(result.fields[3], :e24)
+      and is_from(result.fields[4], :e48)
+      and is_from(result.fields[5], :e96)
+      and is_from(result.fields[6], :e192)
   }
 
   var sheet = Sheet.new()
@@ -86,5 +86,12 @@ pub fn sheet_of_each(stage: OneOfEach) -> Sheet fails Refused {
 }
 
 spec fn is_field(field: Field, stage: Str, path: Str, part: Part?) -> Bool {
-  field.place.stage == stage and field.place.field == path and field.part == part
+  field.place.stage == stage
+    and field.place.field == path
+    and field.choice is :single(chosen)
+    and chosen == part
+}
+
+spec fn is_from(field: Field, series: Series) -> Bool {
+  field.choice is :single(part) and part.series == series
 }

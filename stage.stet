@@ -85,7 +85,7 @@ fn Survey.snap(edit self, path: Str, kind: Kind, series: Series, ideal: F64) -> 
     return none
   }
 
-  @fields.push(Field { place, part })
+  @fields.push(Field { place, choice: :single(part) })
   part.to_float()
 }
 

@@ -1,17 +1,25 @@
-// Groups the fields that snapped to the same part.
+// Groups the uses of the same part.
+import ./choice { Choice }
 import ./part { Part }
 
 // Where a value is in a design. `field` is a path from the stage's record, such as "r1" or
-// "ladder[2].shunt". It's empty for the stage as a whole.
+// "ladder[2].shunt". It's empty for the stage as a whole. On a line of the sheet, the larger part
+// of a pair adds "1/2", as in "c1 1/2", and the smaller adds "2/2".
 pub data Place { stage: Text, field: Text }
 
 Place is Shown {
   fn text(self) -> Text {
+    if @field is "1/2" | "2/2" { return "{@stage} {@field}" }
     if @field == "" or @field.starts_with("[") { "{@stage}{@field}" } else { "{@stage}.{@field}" }
   }
 }
 
-pub data Field { place: Place, part: Part }
+// The place of one part of the pair that's here.
+fn Place.of_half(self, half: Str) -> Place {
+  Place { stage: @stage, field: if @field == "" { half } else { "{@field} {half}" } }
+}
+
+pub data Field { place: Place, choice: Choice }
 
 // One part, and each place where it's used, in the order that they were added.
 pub data Line { part: Part, places: List<Place> }
@@ -20,7 +28,7 @@ pub fn Line.quantity(self) -> Int { @places.size }
 
 // Returns resistors before capacitors, each by rising value.
 pub fn tally(fields: [Field]) -> List<Line> {
-  claim is_tally_of(result, fields)
+  claim is_tally_of(result, soldered(fields))
 
   places = places_by_part(fields)
   var parts = places.keys()
@@ -28,22 +36,34 @@ pub fn tally(fields: [Field]) -> List<Line> {
   parts.sort_by(sheet_order)
   prove every part in parts { parts.count(each => each == part) == 1 }
   prove every part in parts { places.has(part) }
-  prove every field in fields { parts.has(field.part) }
+  prove every use in soldered(fields) { parts.has(use.part) }
   parts.map(part => Line { part, places: places.get(part) else panic("it's one of the keys") })
 }
 
 fn places_by_part(fields: [Field]) -> Map<Part, List<Place>> {
-  claim every field in fields { result.has(field.part) }
-  claim every part: Part { (result.get(part) else []) == places_of(part, fields) }
+  claim every use in soldered(fields) { result.has(use.part) }
+  claim every part: Part {
+    (result.get(part) else []) == places_of(part, soldered(fields))
+  }
+
   claim every _, group in result { group.size >= 1 }
 
   var places = Map<Part, List<Place>>()
   for at, field in fields {
-    invariant every done in fields[..at] { places.has(done.part) }
-    invariant every part: Part { (places.get(part) else []) == places_of(part, fields[..at]) }
+    invariant every done in soldered(fields[..at]) { places.has(done.part) }
+    invariant every part: Part {
+      (places.get(part) else []) == places_of(part, soldered(fields[..at]))
+    }
+
     invariant every _, group in places { group.size >= 1 }
 
-    places.get_or_insert(field.part, []).push(field.place)
+    match field.choice {
+      :single(part) => places.get_or_insert(part, []).push(field.place)
+      :pair(pair) => {
+        places.get_or_insert(pair.larger, []).push(field.place.of_half("1/2"))
+        places.get_or_insert(pair.smaller, []).push(field.place.of_half("2/2"))
+      }
+    }
   }
 
   places
@@ -53,16 +73,29 @@ fn sheet_order(part: Part) -> (Int, Int, Int, Int) {
   (Int(part.kind), part.value.exponent, part.value.mantissa, Int(part.series))
 }
 
-// Each field's part is on exactly one line, and a line has just the fields that use its part.
-pub spec fn is_tally_of(lines: [Line], fields: [Field]) -> Bool {
-  (every field in fields { lines.count(line => line.part == field.part) == 1 })
-    and every line in lines {
-      line.quantity() >= 1
-        and line.quantity() == fields.count(field => field.part == line.part)
-        and line.places == places_of(line.part, fields)
-    }
+// One part that has to be soldered.
+pub spec data Use { place: Place, part: Part }
+
+pub spec fn soldered(fields: [Field]) -> [Use] {
+  last = fields.last() else return []
+  soldered(fields[..fields.size - 1]) + match last.choice {
+    :single(part) => [Use { place: last.place, part }]
+    :pair(pair) => [
+      Use { place: last.place.of_half("1/2"), part: pair.larger },
+      Use { place: last.place.of_half("2/2"), part: pair.smaller },
+    ]
+  }
 }
 
-spec fn places_of(part: Part, fields: [Field]) -> [Place] {
-  fields.filter(field => field.part == part).map(field => field.place)
+// Each part that's used is on exactly one line, and a line has just the uses of its part.
+pub spec fn is_tally_of(lines: [Line], uses: [Use]) -> Bool {
+  (every use in uses { lines.count(line => line.part == use.part) == 1 }) and every line in lines {
+    line.quantity() >= 1
+      and line.quantity() == uses.count(use => use.part == line.part)
+      and line.places == places_of(line.part, uses)
+  }
+}
+
+spec fn places_of(part: Part, uses: [Use]) -> [Place] {
+  uses.filter(use => use.part == part).map(use => use.place)
 }

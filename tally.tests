@@ -1,9 +1,14 @@
-import ./part { Kind }
+import ./part { Kind, Pair }
 import ./series { Series }
 
 fn field(name: Str, kind: Kind, series: Series, ideal: F64) -> Field {
   part = Part.nearest(kind, series, ideal) else panic("it's positive")
-  Field { place: Place { stage: "input", field: name }, part }
+  Field { place: Place { stage: "input", field: name }, choice: :single(part) }
+}
+
+fn paired(name: Str, series: Series, ohms: F64) -> Field {
+  pair = Pair.nearest(:resistor, series, ohms) else panic("it's positive")
+  Field { place: Place { stage: "input", field: name }, choice: :pair(pair) }
 }
 
 fn summary(fields: [Field]) -> List<Text> {
@@ -34,6 +39,21 @@ test "another kind, series or decade is another part" {
 
   expect summary(fields)
     == ["1 × 1 Ω E24: d", "1 × 1 Ω E96: c", "1 × 10 Ω E24: b", "1 × 1 F E24: a"]
+}
+
+test "each part of a pair is counted on its ordinary line" {
+  fields = [
+    paired("a", :e3, 2_000.0),
+    field("b", :resistor, :e3, 1_000.0),
+    paired("c", :e3, 3_200.0),
+  ]
+  expect summary(fields) == ["4 × 1 kΩ E3: a 1/2 a 2/2 b c 2/2", "1 × 2.2 kΩ E3: c 1/2"]
+}
+
+test "a pair that's a whole stage has no field to name" {
+  places = tally([paired("", :e3, 2_000.0)])[0].places
+  expect places.map(place => place.field) == ["1/2", "2/2"]
+  expect places.map(place => "{place}") == ["input 1/2", "input 2/2"]
 }
 
 type SmallValue = Int where 1 <= it <= 30
