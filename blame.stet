@@ -8,6 +8,7 @@ part of partsheet
 // A record or a refined value that couldn't be built from its snapped parts.
 type Inquiry {
   stage: Str,
+  accuracy: Accuracy?,
   path: Str,
   rules: [type_parts.Rule],
   // The components inside it.
@@ -27,10 +28,14 @@ const max_itemized = 100
 // Returns a refusal for each component that breaks one of the rules, in the order of the fields.
 // `broken` is the first rule that the snapped parts break together. It's none if a part was
 // refused, so that they couldn't be tried together. `attempt` builds the value under a trial.
-fn Inquiry.refusals(self, broken: Int?, attempt: fn(edit Survey) fails Unbuilt) -> List<Refusal> {
+fn Inquiry.refusals(
+  self,
+  broken: Int?,
+  attempt: fn(edit Survey) fails Unbuilt,
+) -> List<AccuracyRefusal> {
   claim if broken is not none { not result.is_empty() }
 
-  var refusals = List<Refusal>()
+  var refusals = List<AccuracyRefusal>()
   if broken is some(at) { refusals = @blame(at, attempt) }
   for at in (broken else -1) + 1..@rules.size {
     if @verdict(at, @paths_read(at), attempt) is :breaks(_) { refusals.append(@blame(at, attempt)) }
@@ -41,7 +46,7 @@ fn Inquiry.refusals(self, broken: Int?, attempt: fn(edit Survey) fails Unbuilt) 
 }
 
 // Refuses each value that's at fault by itself. If none is, it refuses whatever holds them all.
-fn Inquiry.blame(self, at: Int, attempt: fn(edit Survey) fails Unbuilt) -> List<Refusal> {
+fn Inquiry.blame(self, at: Int, attempt: fn(edit Survey) fails Unbuilt) -> List<AccuracyRefusal> {
   claim not result.is_empty()
 
   suspects = @suspects(at)
@@ -104,7 +109,7 @@ fn Inquiry.verdict(
 ) -> Verdict {
   var chosen = paths
   loop {
-    var trial = Survey { stage: @stage, only: chosen }
+    var trial = Survey { stage: @stage, accuracy: @accuracy, only: chosen }
     attempt(edit trial) catch unbuilt {
       in_the_way = match unbuilt.rule {
         none => trial.refusals.map(refusal => refusal.place.field)
@@ -128,17 +133,16 @@ fn Inquiry.paths_read(self, at: Int) -> List<Text> {
   paths_read(@rule(at).source, @path, @fields.map(field => field.place.field[..]))
 }
 
-fn Inquiry.refusal(self, path: Str, at: Int) -> Refusal {
+fn Inquiry.refusal(self, path: Str, at: Int) -> AccuracyRefusal {
   rule = @rule(at)
   condition: Text = rule.message else rule.source
-  reason: Reason = if @fields.first_where(field => field.place.field == path)?.choice
-      is some(:single(part)) {
-    :out_of_range(part, condition)
-  } else {
-    :broken_condition(condition)
+  reason: AccuracyReason = match @fields.first_where(field => field.place.field == path)?.choice {
+    some(:single(part)) => :ordinary(:out_of_range(part, condition))
+    some(:pair(pair)) => :pair_out_of_range(pair, condition)
+    none => :ordinary(:broken_condition(condition))
   }
 
-  Refusal { place: Place { stage: @stage, field: path }, reason }
+  AccuracyRefusal { place: Place { stage: @stage, field: path }, reason }
 }
 
 fn Inquiry.last_field_in(self, path: Str) -> Int? {

@@ -1,5 +1,7 @@
 // What a component is built from.
+import ./accuracy { Accuracy, is_within_accuracy }
 import ./part { Pair, Part }
+import ./snap { Ideal, in_units }
 
 pub type Choice = single(Part) | pair(Pair)
 
@@ -9,3 +11,29 @@ pub fn Choice.to_float(self) -> F64 {
     :pair(pair) => pair.to_float()
   }
 }
+
+pub fn Choice.is_within(self, accuracy: Accuracy, ideal: F64) -> Bool {
+  claim result == is_near(self, accuracy, ideal)
+
+  (digits, exponent) = match self {
+    :single(part) => (Int(part.value.mantissa), Int(part.value.exponent))
+    :pair(pair) => pair.sum()
+  }
+
+  accuracy.allows(Ideal.from_float(ideal) else return false, digits, exponent)
+}
+
+// Whether the parts' exact values add up to within the accuracy of the decimal that `ideal` prints
+// as.
+pub spec fn is_near(choice: Choice, accuracy: Accuracy, ideal: F64) -> Bool {
+  total = match choice {
+    :single(part) => exact_value(part)
+    :pair(pair) => exact_value(pair.larger) + exact_value(pair.smaller)
+  }
+
+  ideal.decimal_digits() is some((digits, exponent))
+    and digits > 0
+    and is_within_accuracy(accuracy, Ideal { digits, exponent }, total)
+}
+
+spec fn exact_value(part: Part) -> Int { in_units(part.value.mantissa, part.value.exponent, -500) }

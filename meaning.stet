@@ -1,7 +1,7 @@
 // The words that the claims about reading a stage are written in. None of this runs.
 part of partsheet
 
-// A resistor or a capacitor in a stage. It has no choice unless its value is positive and finite.
+// A resistor or a capacitor in a stage. It has no choice if there's nothing to build it from.
 internal spec data Component { stage: Text, path: Text, choice: Choice? }
 
 internal spec fn listed(fields: [Field]) -> [Component] {
@@ -12,14 +12,25 @@ internal spec fn listed(fields: [Field]) -> [Component] {
   })
 }
 
-spec fn component(stage: Str, path: Str, kind: Kind, series: Series, ideal: F64) -> [Component] {
-  [
-    Component {
-      stage,
-      path,
-      choice: Part.nearest(kind, series, ideal).map(part => Choice.single(part)),
-    },
-  ]
+spec fn component(
+  stage: Str,
+  path: Str,
+  kind: Kind,
+  series: Series,
+  ideal: F64,
+  accuracy: Accuracy?,
+) -> [Component] {
+  [Component { stage, path, choice: choice_for(kind, series, ideal, accuracy) }]
+}
+
+// The nearest member if it will do, or else the nearest pair if that will.
+spec fn choice_for(kind: Kind, series: Series, ideal: F64, accuracy: Accuracy?) -> Choice? {
+  single = Choice.single(try Part.nearest(kind, series, ideal))
+  wanted = accuracy else return single
+  if is_near(single, wanted, ideal) { return single }
+
+  pair = Choice.pair(try Pair.nearest(kind, series, ideal))
+  if is_near(pair, wanted, ideal) { pair } else { none }
 }
 
 // This is apart from part_path, so that a slip in one doesn't change the other.
@@ -33,10 +44,16 @@ spec fn path_to(path: Str, name: Str, index: Int) -> Str {
   }
 }
 
-spec fn item_components<T: Stage>(items: [T], stage: Str, path: Str) -> [Component] {
+spec fn item_components<T: Stage>(
+  items: [T],
+  stage: Str,
+  path: Str,
+  accuracy: Accuracy?,
+) -> [Component] {
   last = items.size - 1
   if last < 0 { return [] }
-  item_components(items[..last], stage, path) + items[last].components(stage, "{path}[{last}]")
+  item_components(items[..last], stage, path, accuracy)
+    + items[last].components(stage, "{path}[{last}]", accuracy)
 }
 
 // The components of a Map's first `count` values.
@@ -45,16 +62,18 @@ spec fn entry_components<K: Key + Shown, V: Stage>(
   count: Int,
   stage: Str,
   path: Str,
+  accuracy: Accuracy?,
 ) -> [Component] {
   if not (0 < count <= map.size) { return [] }
   last = count - 1
-  entry_components(map, last, stage, path)
-    + map.value_at(last).components(stage, "{path}[{map.key_at(last)}]")
+  entry_components(map, last, stage, path, accuracy)
+    + map.value_at(last).components(stage, "{path}[{map.key_at(last)}]", accuracy)
 }
 
 // Whether this is the same survey after one more value, which has a refusal unless it's accepted.
 spec fn Survey.follows(self, before: Survey, is_accepted: Bool) -> Bool {
   @stage == before.stage
+    and @accuracy == before.accuracy
     and @only == before.only
     and @refusals.size >= before.refusals.size
     and is_accepted == (@refusals.size == before.refusals.size)
@@ -65,19 +84,19 @@ spec fn Survey.adds(self, before: Survey, found: [Component]) -> Bool {
   @only is not none or listed(@fields) == listed(before.fields) + found
 }
 
-spec fn nearest_value(kind: Kind, series: Series, ideal: F64) -> F64? {
-  part = try Part.nearest(kind, series, ideal)
-  part.to_float()
+spec fn built_value(kind: Kind, series: Series, ideal: F64, accuracy: Accuracy?) -> F64? {
+  choice = try choice_for(kind, series, ideal, accuracy)
+  choice.to_float()
 }
 
-spec fn items_as_built<T: Stage>(items: [T]) -> List<T>? {
-  if items.any(item => item.as_built() is none) { return none }
-  items.map(item => item.as_built() else item)
+spec fn items_as_built<T: Stage>(items: [T], accuracy: Accuracy?) -> List<T>? {
+  if items.any(item => item.as_built(accuracy) is none) { return none }
+  items.map(item => item.as_built(accuracy) else item)
 }
 
 // Whether `accepted` has all the items that are done, as built, or is short since one was refused.
-spec fn is_built_so_far<T: Stage>(accepted: [T], done: [T]) -> Bool {
-  if items_as_built(done) is some(built) {
+spec fn is_built_so_far<T: Stage>(accepted: [T], done: [T], accuracy: Accuracy?) -> Bool {
+  if items_as_built(done, accuracy) is some(built) {
     identical(accepted, built)
   } else {
     accepted.size < done.size

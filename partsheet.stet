@@ -8,7 +8,8 @@ part blame, meaning, skipped, stage
 
 import type_parts { Array, Each, Optional }
 import unicode
-import ./choice { Choice }
+import ./accuracy { Accuracy }
+import ./choice { Choice, is_near }
 import ./part
 import ./paths { collection_path, is_within, mentions, part_path, paths_read, shared_path }
 import ./refusal
@@ -16,9 +17,13 @@ import ./series
 import ./snap
 import ./tally { Field, is_tally_of, soldered, tally }
 
+pub type AccuracyReason = refusal.AccuracyReason
+pub type AccuracyRefusal = refusal.AccuracyRefusal
+pub type AccuracyRefused = refusal.AccuracyRefused
 pub type Kind = part.Kind
 pub type Line = tally.Line
 pub type Mantissa = series.Mantissa
+pub type Pair = part.Pair
 pub type Part = part.Part
 pub type Place = tally.Place
 pub type Reason = refusal.Reason
@@ -38,23 +43,44 @@ pub fn Sheet.new() -> Sheet {
 // Snaps every component of a stage and adds them all, or else fails and adds none.
 pub fn Sheet.add(edit self, name: Str, stage: any Stage) fails Refused {
   claim if succeeds {
-    listed(@fields) == listed(old @fields) + stage.components(name, "")
+    listed(@fields) == listed(old @fields) + stage.components(name, "", none)
   }
 
   claim if fails Refused(refused) { not refused.refusals.is_empty() and @fields == old @fields }
-  claim succeeds == (stage.as_built() is not none)
+  claim succeeds == (stage.as_built(none) is not none)
 
   var survey = Survey { stage: name }
+  is_accepted = stage.snapped("", edit survey) is not none
+  @add_survey(survey, is_accepted) catch refused { fail refused.into_ordinary() }
+}
+
+// Like `add`, but each component has to be within `percent` of its ideal value. One whose nearest
+// member isn't gets the nearest pair.
+pub fn Sheet.add_within(edit self, name: Str, stage: any Stage, percent: F64)
+    fails AccuracyRefused {
+  spec wanted = Accuracy.from_percent(percent)
+
+  claim if succeeds {
+    listed(@fields) == listed(old @fields) + stage.components(name, "", wanted)
+  }
+
+  claim if fails AccuracyRefused(refused) {
+    not refused.refusals.is_empty() and @fields == old @fields
+  }
+
+  claim succeeds == (wanted is not none and stage.as_built(wanted) is not none)
+
+  var survey = Survey.within(name, percent)
   is_accepted = stage.snapped("", edit survey) is not none
   @add_survey(survey, is_accepted)
 }
 
-fn Sheet.add_survey(edit self, take survey: Survey, is_accepted: Bool) fails Refused {
+fn Sheet.add_survey(edit self, take survey: Survey, is_accepted: Bool) fails AccuracyRefused {
   claim fails == not (old survey).refusals.is_empty()
   claim if succeeds { is_accepted }
   claim @fields == if succeeds { old @fields + (old survey).fields } else { old @fields }
 
-  if not survey.refusals.is_empty() { fail Refused { refusals: survey.refusals } }
+  if not survey.refusals.is_empty() { fail AccuracyRefused { refusals: survey.refusals } }
   if not is_accepted { panic("a stage that isn't accepted has a refusal") }
   @fields.append(survey.fields)
 }

@@ -30,10 +30,10 @@ pub data Design {
 
 pub fn add_design(edit sheet: Sheet, name: Str, design: Design) fails Refused {
   claim if succeeds {
-    listed(sheet.fields) == listed(old sheet.fields) + Stage.components(design, name, "")
+    listed(sheet.fields) == listed(old sheet.fields) + Stage.components(design, name, "", none)
   }
 
-  claim succeeds == (Stage.as_built(design) is not none)
+  claim succeeds == (Stage.as_built(design, none) is not none)
 
   sheet.add(name, design)
 }

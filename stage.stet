@@ -40,19 +40,21 @@ pub trait Stage: Copy reads, builds {
   internal snapped(self, path: Str, edit survey: Survey) -> Self?
     from self
     claim survey.follows(old survey, result is not none)
-    claim if result is not none { survey.adds(old survey, @components(survey.stage, path)) }
-    claim if survey.only is none { identical(result, @as_built()) }
+    claim if result is not none {
+      survey.adds(old survey, @components(survey.stage, path, survey.accuracy))
+    }
+    claim if survey.only is none { identical(result, @as_built(survey.accuracy)) }
 
   // A skipped field that a condition could read, if it follows these steps from a value of this
   // type and uses all that it finds there. `seen` has the searches so far, so that each one ends.
   internal skipped_field(steps: [Text], edit seen: Set<Text>) -> Text? uses nothing
 
-  // Each component in this value, in order, with its place and its nearest part.
-  internal spec components(self, stage: Str, path: Str) -> [Component]
+  // Each component in this value, in order, with its place and what it's built from.
+  internal spec components(self, stage: Str, path: Str, accuracy: Accuracy?) -> [Component]
 
-  // This value with the nearest part in place of each component, or none if its type rules that
+  // This value with each component as it's built, or none if one can't be, or its type rules that
   // out.
-  internal spec as_built(self) -> Self?
+  internal spec as_built(self, accuracy: Accuracy?) -> Self?
 
   else "A `Stage` line for a record can lend its private fields, or `skip` one with no components."
 }
@@ -60,19 +62,34 @@ pub trait Stage: Copy reads, builds {
 // What has been found in one stage so far.
 type Survey {
   stage: Text,
+  accuracy: Accuracy? = none,
   // A trial (see blame.stet) snaps only what's within these paths.
   only: List<Text>? = none,
   fields: List<Field> = [],
-  refusals: List<Refusal> = [],
+  refusals: List<AccuracyRefusal> = [],
+}
+
+fn Survey.within(stage: Str, percent: F64) -> Survey fails AccuracyRefused {
+  accuracy = Accuracy.from_percent(percent) else {
+    place = Place { stage, field: "" }
+    fail AccuracyRefused {
+      refusals: [AccuracyRefusal { place, reason: :invalid_accuracy(percent) }],
+    }
+  }
+
+  Survey { stage, accuracy }
 }
 
 fn Survey.snap(edit self, path: Str, kind: Kind, series: Series, ideal: F64) -> F64? {
   claim @follows(old self, result is not none)
   claim if result is not none {
-    @adds(old self, component(@stage, path, kind, series, ideal))
+    @adds(old self, component(@stage, path, kind, series, ideal, @accuracy))
   }
 
-  claim if @only is none { identical(result, nearest_value(kind, series, ideal)) }
+  claim if @only is none {
+    identical(result, built_value(kind, series, ideal, @accuracy))
+  }
+
   claim if result is none {
     @refusals.last() is some(last) and last.place.stage == @stage and last.place.field == path
   }
@@ -81,12 +98,24 @@ fn Survey.snap(edit self, path: Str, kind: Kind, series: Series, ideal: F64) -> 
 
   place = Place { stage: @stage, field: path }
   part = Part.nearest(kind, series, ideal) else {
-    @refusals.push(Refusal { place, reason: :not_positive(ideal) })
+    @refusals.push(AccuracyRefusal { place, reason: :ordinary(:not_positive(ideal)) })
     return none
   }
 
-  @fields.push(Field { place, choice: :single(part) })
-  part.to_float()
+  var choice: Choice = :single(part)
+  if @accuracy is some(accuracy) and not choice.is_within(accuracy, ideal) {
+    pair = Pair.nearest(kind, series, ideal) else panic("a value with a nearest member has a pair")
+    choice = :pair(pair)
+    if not choice.is_within(accuracy, ideal) {
+      // It's still recorded, so that a condition which reads it isn't tried on its ideal value.
+      @fields.push(Field { place, choice })
+      @refusals.push(AccuracyRefusal { place, reason: :inaccurate(part, pair, accuracy.percent()) })
+      return none
+    }
+  }
+
+  @fields.push(Field { place, choice })
+  choice.to_float()
 }
 
 // Whether this is a trial that snaps nothing in the value at `path`, which can then stay as it is.
@@ -105,10 +134,10 @@ fn Survey.refuse(
   broken: Int?,
   attempt: fn(edit Survey) fails Unbuilt,
 ) {
-  claim @stage == old @stage, @only == old @only, @fields == old @fields
+  claim @stage == old @stage, @accuracy == old @accuracy, @only == old @only, @fields == old @fields
   claim @refusals.size >= old @refusals.size + if broken is none { 0 } else { 1 }
 
-  inquiry = Inquiry { stage: @stage, path, rules, fields: @fields[start..] }
+  inquiry = Inquiry { stage: @stage, accuracy: @accuracy, path, rules, fields: @fields[start..] }
   if @only is none {
     @refusals.append(inquiry.refusals(broken, attempt))
   } else if broken is some(at) {
@@ -124,11 +153,13 @@ pub Ohms<S: NamesSeries> is Stage {
 
   fn skipped_field(_steps: [Text], edit _seen: Set<Text>) -> Text? { none }
 
-  spec fn components(self, stage: Str, path: Str) -> [Component] {
-    component(stage, path, :resistor, S.series, F64(self))
+  spec fn components(self, stage: Str, path: Str, accuracy: Accuracy?) -> [Component] {
+    component(stage, path, :resistor, S.series, F64(self), accuracy)
   }
 
-  spec fn as_built(self) -> Self? { Ohms<S>(try nearest_value(:resistor, S.series, F64(self))) }
+  spec fn as_built(self, accuracy: Accuracy?) -> Self? {
+    Ohms<S>(try built_value(:resistor, S.series, F64(self), accuracy))
+  }
 }
 
 pub Farads<S: NamesSeries> is Stage {
@@ -138,12 +169,12 @@ pub Farads<S: NamesSeries> is Stage {
 
   fn skipped_field(_steps: [Text], edit _seen: Set<Text>) -> Text? { none }
 
-  spec fn components(self, stage: Str, path: Str) -> [Component] {
-    component(stage, path, :capacitor, S.series, F64(self))
+  spec fn components(self, stage: Str, path: Str, accuracy: Accuracy?) -> [Component] {
+    component(stage, path, :capacitor, S.series, F64(self), accuracy)
   }
 
-  spec fn as_built(self) -> Self? {
-    Farads<S>(try nearest_value(:capacitor, S.series, F64(self)))
+  spec fn as_built(self, accuracy: Accuracy?) -> Self? {
+    Farads<S>(try built_value(:capacitor, S.series, F64(self), accuracy))
   }
 }
 
@@ -156,11 +187,11 @@ List<T: Stage> is Stage {
     T.skipped_field(try item_steps(steps), edit seen)
   }
 
-  spec fn components(self, stage: Str, path: Str) -> [Component] {
-    item_components(self, stage, path)
+  spec fn components(self, stage: Str, path: Str, accuracy: Accuracy?) -> [Component] {
+    item_components(self, stage, path, accuracy)
   }
 
-  spec fn as_built(self) -> Self? { items_as_built(self) }
+  spec fn as_built(self, accuracy: Accuracy?) -> Self? { items_as_built(self, accuracy) }
 }
 
 Array<T: Stage, n> is Stage {
@@ -175,12 +206,12 @@ Array<T: Stage, n> is Stage {
     T.skipped_field(try item_steps(steps), edit seen)
   }
 
-  spec fn components(self, stage: Str, path: Str) -> [Component] {
-    item_components(self, stage, path)
+  spec fn components(self, stage: Str, path: Str, accuracy: Accuracy?) -> [Component] {
+    item_components(self, stage, path, accuracy)
   }
 
-  spec fn as_built(self) -> Self? {
-    items = try items_as_built(self)
+  spec fn as_built(self, accuracy: Accuracy?) -> Self? {
+    items = try items_as_built(self, accuracy)
     var array = copy self
     for at in 0..n { array[at] = items[at] }
     array
@@ -191,10 +222,10 @@ fn snapped_items<T: Stage>(items: [T], path: Str, edit survey: Survey) -> List<T
   from items
   claim survey.follows(old survey, result is not none)
   claim if result is not none {
-    survey.adds(old survey, item_components(items, survey.stage, path))
+    survey.adds(old survey, item_components(items, survey.stage, path, survey.accuracy))
   }
 
-  claim if survey.only is none { identical(result, items_as_built(items)) }
+  claim if survey.only is none { identical(result, items_as_built(items, survey.accuracy)) }
 
   if survey.passes_over(path) { return copy items }
 
@@ -203,10 +234,10 @@ fn snapped_items<T: Stage>(items: [T], path: Str, edit survey: Survey) -> List<T
     // An item is missing exactly when there's a new refusal.
     invariant accepted.size <= at and survey.follows(old survey, accepted.size == at)
     invariant if accepted.size == at {
-      survey.adds(old survey, item_components(items[..at], survey.stage, path))
+      survey.adds(old survey, item_components(items[..at], survey.stage, path, survey.accuracy))
     }
 
-    invariant if survey.only is none { is_built_so_far(accepted, items[..at]) }
+    invariant if survey.only is none { is_built_so_far(accepted, items[..at], survey.accuracy) }
 
     if item.snapped("{path}[{at}]", edit survey) is some(snapped) { accepted.push(snapped) }
   }
@@ -222,10 +253,12 @@ Map<K: Key + Shown + Owned + Copy, V: Stage> is Stage {
     for at in 0..@size {
       invariant accepted.size <= at and survey.follows(old survey, accepted.size == at)
       invariant if accepted.size == at {
-        survey.adds(old survey, entry_components(self, at, survey.stage, path))
+        survey.adds(old survey, entry_components(self, at, survey.stage, path, survey.accuracy))
       }
 
-      invariant if survey.only is none { is_built_so_far(accepted, @values()[..at]) }
+      invariant if survey.only is none {
+        is_built_so_far(accepted, @values()[..at], survey.accuracy)
+      }
 
       if @value_at(at).snapped("{path}[{@key_at(at)}]", edit survey) is some(snapped) {
         accepted.push(snapped)
@@ -239,11 +272,13 @@ Map<K: Key + Shown + Owned + Copy, V: Stage> is Stage {
     V.skipped_field(try item_steps(steps), edit seen)
   }
 
-  spec fn components(self, stage: Str, path: Str) -> [Component] {
-    entry_components(self, @size, stage, path)
+  spec fn components(self, stage: Str, path: Str, accuracy: Accuracy?) -> [Component] {
+    entry_components(self, @size, stage, path, accuracy)
   }
 
-  spec fn as_built(self) -> Self? { with_values(self, try items_as_built(@values())) }
+  spec fn as_built(self, accuracy: Accuracy?) -> Self? {
+    with_values(self, try items_as_built(@values(), accuracy))
+  }
 }
 
 fn with_values<K: Key + Copy, V: Copy>(map: Map<K, V>, values: [V]) -> Map<K, V> {
@@ -284,9 +319,9 @@ every Inert is Stage {
 
   fn skipped_field(_steps: [Text], edit _seen: Set<Text>) -> Text? { none }
 
-  spec fn components(self, _stage: Str, _path: Str) -> [Component] { [] }
+  spec fn components(self, _stage: Str, _path: Str, _accuracy: Accuracy?) -> [Component] { [] }
 
-  spec fn as_built(self) -> Self? { self }
+  spec fn as_built(self, _accuracy: Accuracy?) -> Self? { self }
 }
 
 every Decimal is Stage {
@@ -294,9 +329,9 @@ every Decimal is Stage {
 
   fn skipped_field(_steps: [Text], edit _seen: Set<Text>) -> Text? { none }
 
-  spec fn components(self, _stage: Str, _path: Str) -> [Component] { [] }
+  spec fn components(self, _stage: Str, _path: Str, _accuracy: Accuracy?) -> [Component] { [] }
 
-  spec fn as_built(self) -> Self? { self }
+  spec fn as_built(self, _accuracy: Accuracy?) -> Self? { self }
 }
 
 // Only the case that a value has is read, so an optional component counts only if it's there.
@@ -331,7 +366,7 @@ every variant of Stage is Stage {
     none
   }
 
-  spec fn components(self, stage: Str, path: Str) -> [Component] {
+  spec fn components(self, stage: Str, path: Str, accuracy: Accuracy?) -> [Component] {
     var found: List<Component> = []
     match self {
       for case(values) => {
@@ -339,6 +374,7 @@ every variant of Stage is Stage {
           found += values[value].components(
             stage,
             if case.size == 1 { path } else { path_to(path, value.name, value.index) },
+            accuracy,
           )
         }
       }
@@ -347,9 +383,9 @@ every variant of Stage is Stage {
     found
   }
 
-  spec fn as_built(self) -> Self? {
+  spec fn as_built(self, accuracy: Accuracy?) -> Self? {
     match self {
-      for case(values) => case { for value => try values[value].as_built() }
+      for case(values) => case { for value => try values[value].as_built(accuracy) }
     }
   }
 }
@@ -384,14 +420,14 @@ every wrapper of Stage is Stage {
     none
   }
 
-  spec fn components(self, stage: Str, path: Str) -> [Component] {
+  spec fn components(self, stage: Str, path: Str, accuracy: Accuracy?) -> [Component] {
     var found: List<Component> = []
-    for inner in Self { found += self[inner].components(stage, path) }
+    for inner in Self { found += self[inner].components(stage, path, accuracy) }
     found
   }
 
-  spec fn as_built(self) -> Self? {
-    Self { for inner => try self[inner].as_built() } catch _ { return none }
+  spec fn as_built(self, accuracy: Accuracy?) -> Self? {
+    Self { for inner => try self[inner].as_built(accuracy) } catch _ { return none }
   }
 }
 
@@ -446,17 +482,17 @@ every record of Stage is Stage {
     none
   }
 
-  spec fn components(self, stage: Str, path: Str) -> [Component] {
+  spec fn components(self, stage: Str, path: Str, accuracy: Accuracy?) -> [Component] {
     var found: List<Component> = []
     for field in Self {
-      found += self[field].components(stage, path_to(path, field.name, field.index))
+      found += self[field].components(stage, path_to(path, field.name, field.index), accuracy)
     }
 
     found
   }
 
-  spec fn as_built(self) -> Self? {
-    Self { for field => try self[field].as_built() } catch _ { return none }
+  spec fn as_built(self, accuracy: Accuracy?) -> Self? {
+    Self { for field => try self[field].as_built(accuracy) } catch _ { return none }
   }
 }
 

@@ -17,3 +17,14 @@ pub fn outcome(stage: any Stage) -> List<Text> {
 
   summary(sheet)
 }
+
+// The same, for a stage that's added with an accuracy.
+pub fn outcome_within(stage: any Stage, percent: F64) -> List<Text> {
+  var sheet = Sheet.new()
+  sheet.add_within("s", stage, percent) catch refused {
+    expect sheet.lines().is_empty()
+    return refused.refusals.map(refusal => "{refusal}")
+  }
+
+  summary(sheet)
+}
