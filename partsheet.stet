@@ -92,7 +92,7 @@ pub fn Sheet.lines(self) -> List<Line> {
   tally(@fields)
 }
 
-// The sheet as a table, with a heading and a row for each line.
+// The sheet as a table, with a heading and a row for each line. Below it is how each pair is wired.
 pub Sheet is Shown {
   fn text(self) -> Text {
     var rows: List<List<Text>> = [["Qty", "Part", "Value", "Series", "Stages"]]
@@ -106,8 +106,19 @@ pub Sheet is Shown {
       ])
     }
 
-    unicode.format_table(rows, [:right, :left, :right])
+    var text = unicode.format_table(rows, [:right, :left, :right])
+    pairs = @fields.filter_map(pair_row)
+
+    // As a table of one column, these get the same protection from control characters.
+    if not pairs.is_empty() { text.add("\n{unicode.format_table(pairs, [])}") }
+    text
   }
+}
+
+// Such as "first.c1: 4.7 nF + 390 pF in parallel".
+fn pair_row(field: Field) -> List<Text>? {
+  :pair(pair) = field.choice else return none
+  ["{field.place}: {pair.value_text()} {pair.larger.kind.wiring}"]
 }
 
 // Such as "input (r1, r2), output (r1)".
