@@ -4,7 +4,7 @@ pub module
 
 must be proved
 
-part blame, meaning, skipped, stage
+part blame, built, meaning, skipped, stage
 
 import type_parts { Array, Each, Optional }
 import unicode

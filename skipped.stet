@@ -1,7 +1,9 @@
-// Stops the build if a condition could read a skipped field.
+// Stops the build if a condition could read a skipped field, or if a stage that has one is asked
+// for as built.
 //
 // A value is built again with the default in each skipped field, since the package can't see what
-// was there. So such a condition would be tested against the wrong limit.
+// was there. So such a condition would be tested against the wrong limit, and such a stage would
+// come back changed.
 part of partsheet
 
 // Returns the rules of the type T, or refuses the type. A rule can only get at a part through `it`,
@@ -38,4 +40,16 @@ fn field_names<R: record of Stage>() -> List<Str> {
 fn item_steps(steps: [Text]) -> [Text]? {
   step = steps.first() else return steps
   if step == ".size" { none } else if step.starts_with("[") { steps[1..] } else { steps[..0] }
+}
+
+// Naming this stops the build if a T could hold a skipped field.
+const keeps_every_field<T: Stage>: Bool = refuse_if_skipping<T>()
+
+fn refuse_if_skipping<T: Stage>() -> Bool fails type_parts.Refused {
+  var seen = Set<Text>()
+  field = T.skipped_field([], edit seen) else return true
+  fail type_parts.Refused {
+    message: "This stage can't be given back as built, since the skipped field `{field}` would lose "
+      + "its value. Keep that field outside the stage, or give it a type that can be read.",
+  }
 }

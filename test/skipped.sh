@@ -1,7 +1,8 @@
 #!/bin/sh
 # A skipped field is rebuilt from its default, so a condition that reads one would test the wrong
 # limit. This tries each way to read one, inside each shape, and all of them have to stop the build.
-# tests/skipped.tests has the conditions that have to be allowed.
+# tests/skipped.tests has the conditions that have to be allowed. Asking for such a stage as built
+# has to stop the build too.
 set -e
 package=$PWD
 folder=$(mktemp -d)
@@ -27,6 +28,7 @@ type Narrow = Limited where it.r > 0
 fn Limited.fits(self) -> Bool { F64(@r) <= @limit }
 fn inspect<T>(_value: T) -> Bool { true }
 END
+cp src/main.stet types
 
 # Takes the declaration of a type `Case`, and adds it with a call that reads it.
 count=0
@@ -58,6 +60,7 @@ add_cases() {
 
 # Each row has a shape, and the way from its value to the record inside, if there's one to write.
 while IFS='|' read -r shape inside; do
+  echo "$shape" >> shapes
   add_cases "$shape" 'inspect(X)'
   [ -n "$inside" ] || continue
   add_cases "$shape" "$inside.limit > 0.0"
@@ -88,11 +91,44 @@ add_case 'data Case { x: Choice } where not (x is :one(item) and item.limit > 0.
 
 printf 'fn main() {\n  var sheet = Sheet.new()\n%s\n}\n' "$(cat calls)" >> src/main.stet
 
-# A case has at most one error, so the counts only agree if every case has one.
-stet check -v > errors 2>&1 || true
-if ! grep -q "^check: FAILED .*: $count errors" errors \
-  || grep ' error: ' errors | grep -qv 'could read the skipped field'; then
-  echo "expected each of the $count cases to be refused for its skipped field"
-  cat errors
-  exit 1
-fi
+# Takes some words of the error. A case has at most one, so the counts only agree if each has one.
+expect_each_refused() {
+  stet check -v > errors 2>&1 || true
+  if ! grep -q "^check: FAILED .*: $count errors" errors \
+    || grep ' error: ' errors | grep -qv "$1"; then
+    echo "expected each of the $count cases to be refused with \"$1\""
+    cat errors
+    exit 1
+  fi
+}
+
+expect_each_refused 'could read the skipped field'
+
+# The same shapes can be added, but none can be given back. Each follows a harmless field of its own
+# kind, which mustn't end the search.
+cp types src/main.stet
+count=0
+: > calls
+echo 'Limited where it.r > 0' >> shapes
+while read -r shape; do
+  count=$((count + 1))
+  cat >> src/main.stet <<END
+data Case$count { a: Ohms<E24> where it > 0, b: List<Int>, c: (Int, Int?), d: Box<Int>, x: $shape }
+END
+  echo "  CALL(\"s\", List<Case$count>()MORE)" >> calls
+done < shapes
+cp src/main.stet types
+
+# Takes a function to call on every case, and its further arguments.
+write_calls() {
+  cp types src/main.stet
+  printf 'fn main() {\n  var sheet = Sheet.new()\n  sheet.add("s", 0)\n%s\n}\n' \
+    "$(sed "s/CALL/$1/; s/MORE/$2/" calls)" >> src/main.stet
+}
+
+write_calls sheet.add_within ', 1.0'
+stet check
+write_calls '_ = partsheet.as_built' ''
+expect_each_refused "can't be given back as built"
+write_calls '_ = partsheet.as_built_within' ', 1.0'
+expect_each_refused "can't be given back as built"

@@ -1,7 +1,7 @@
 // Conditions that can't read a skipped field, though there's one nearby. They have to build, and be
 // tested. test/skipped.sh has those that have to stop the build.
 import partsheet { E24, Ohms, Stage }
-import ./helpers { outcome }
+import ./helpers { outcome, outcome_within }
 
 type Reviewed { r: Ohms<E24>, reviewers: Set<Text> where it.size <= 2 = Set() } where r >= 100
   claim @r <= 1e6
@@ -39,6 +39,11 @@ const places: [Str] = [
 test "a range may reach past a skipped field" {
   expect outcome(holder(1_010)) == ["6 × 1 kΩ E24: {places.join(" ")}"]
   expect outcome(holder(4_950)).map(refusal => refusal.cut(':').0) == places
+}
+
+test "a stage with a skipped field can be added with an accuracy" {
+  expect outcome_within(Reviewed { r: 4_990, reviewers: Set.of(["Ann"]) }, 1.0)
+    == ["1 × 680 Ω E24: s.r 2/2", "1 × 4.3 kΩ E24: s.r 1/2"]
 }
 
 type Signed { r: Ohms<E24>, author: Text, reviewers: Set<Text> = Set() }
