@@ -7,12 +7,12 @@ part of partsheet
 
 // A record or a refined value that couldn't be built from its snapped parts.
 type Inquiry {
-  stage: Str,
-  accuracy: Accuracy?,
   path: Str,
   rules: [type_parts.Rule],
   // The components inside it.
   fields: [Field],
+  // The survey that each trial uses in turn.
+  trial: Survey,
 }
 
 // How a rule fares in a trial. `breaks` holds all the paths that were snapped. It's `blocked` if
@@ -29,7 +29,7 @@ const max_itemized = 100
 // `broken` is the first rule that the snapped parts break together. It's none if a part was
 // refused, so that they couldn't be tried together. `attempt` builds the value under a trial.
 fn Inquiry.refusals(
-  self,
+  edit self,
   broken: Int?,
   attempt: fn(edit Survey) fails Unbuilt,
 ) -> List<AccuracyRefusal> {
@@ -46,7 +46,11 @@ fn Inquiry.refusals(
 }
 
 // Refuses each value that's at fault by itself. If none is, it refuses whatever holds them all.
-fn Inquiry.blame(self, at: Int, attempt: fn(edit Survey) fails Unbuilt) -> List<AccuracyRefusal> {
+fn Inquiry.blame(
+  edit self,
+  at: Int,
+  attempt: fn(edit Survey) fails Unbuilt,
+) -> List<AccuracyRefusal> {
   claim not result.is_empty()
 
   suspects = @suspects(at)
@@ -63,7 +67,7 @@ fn Inquiry.blame(self, at: Int, attempt: fn(edit Survey) fails Unbuilt) -> List<
 // The suspects that break this rule alone, unless snapping others with them mends it. With
 // `load <= 5_000 and r1 == r2`, r1 breaks it alone, but only because r2 hasn't been snapped.
 fn Inquiry.culprits(
-  self,
+  edit self,
   at: Int,
   suspects: [Text],
   attempt: fn(edit Survey) fails Unbuilt,
@@ -102,17 +106,19 @@ fn Inquiry.suspects(self, at: Int) -> List<Text> {
 // `r1 == r2` does when only r1 is snapped. Then what that one reads is snapped too, until there's
 // nothing more to add.
 fn Inquiry.verdict(
-  self,
+  edit self,
   at: Int,
   take paths: List<Text>,
   attempt: fn(edit Survey) fails Unbuilt,
 ) -> Verdict {
   var chosen = paths
   loop {
-    var trial = Survey { stage: @stage, accuracy: @accuracy, only: chosen }
-    attempt(edit trial) catch unbuilt {
+    @trial.only = chosen
+    @trial.fields.clear()
+    @trial.refusals.clear()
+    attempt(edit @trial) catch unbuilt {
       in_the_way = match unbuilt.rule {
-        none => trial.refusals.map(refusal => refusal.place.field)
+        none => @trial.refusals.map(refusal => refusal.place.field)
         some(first) if first < at => @paths_read(first)
         some(first) => return if first == at { :breaks(chosen) } else { :holds }
       }
@@ -142,7 +148,7 @@ fn Inquiry.refusal(self, path: Str, at: Int) -> AccuracyRefusal {
     none => :ordinary(:broken_condition(condition))
   }
 
-  AccuracyRefusal { place: Place { stage: @stage, field: path }, reason }
+  AccuracyRefusal { place: Place { stage: @trial.stage, field: path }, reason }
 }
 
 fn Inquiry.last_field_in(self, path: Str) -> Int? {

@@ -1,9 +1,26 @@
 // What a component is built from.
 import ./accuracy { Accuracy, is_within_accuracy }
-import ./part { Pair, Part }
+import ./part { Kind, Pair, Part }
+import ./series { Series }
 import ./snap { Ideal, in_units }
 
 pub type Choice = single(Part) | pair(Pair)
+
+pub type Selection =
+  | chosen(Choice)
+  | not_positive
+  | inaccurate(nearest: Part, pair: Pair, percent: F64)
+
+// Chooses the nearest member if it will do, or else the nearest pair if that will.
+pub fn select(kind: Kind, series: Series, ideal: F64, accuracy: Accuracy?) -> Selection {
+  part = Part.nearest(kind, series, ideal) else return :not_positive
+  wanted = accuracy else return :chosen(:single(part))
+  if Choice.single(part).is_within(wanted, ideal) { return :chosen(:single(part)) }
+
+  pair = Pair.nearest(kind, series, ideal) else return :not_positive
+  if Choice.pair(pair).is_within(wanted, ideal) { return :chosen(:pair(pair)) }
+  :inaccurate(part, pair, wanted.percent())
+}
 
 pub fn Choice.to_float(self) -> F64 {
   match self {
@@ -12,7 +29,7 @@ pub fn Choice.to_float(self) -> F64 {
   }
 }
 
-pub fn Choice.is_within(self, accuracy: Accuracy, ideal: F64) -> Bool {
+fn Choice.is_within(self, accuracy: Accuracy, ideal: F64) -> Bool {
   claim result == is_near(self, accuracy, ideal)
 
   (digits, exponent) = match self {

@@ -9,7 +9,7 @@ part blame, built, meaning, skipped, stage
 import type_parts { Array, Each, Optional }
 import unicode
 import ./accuracy { Accuracy }
-import ./choice { Choice, is_near }
+import ./choice { Choice, Selection, is_near, select }
 import ./part
 import ./paths { collection_path, is_within, mentions, part_path, paths_read, shared_path }
 import ./refusal

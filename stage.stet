@@ -65,6 +65,8 @@ type Survey {
   accuracy: Accuracy? = none,
   // A trial (see blame.stet) snaps only what's within these paths.
   only: List<Text>? = none,
+  // Hundreds of trials may snap the same values, so they remember the searches for pairs.
+  remembered: Map<(Kind, Series, u64), Selection> = Map(),
   fields: List<Field> = [],
   refusals: List<AccuracyRefusal> = [],
 }
@@ -96,26 +98,32 @@ fn Survey.snap(edit self, path: Str, kind: Kind, series: Series, ideal: F64) -> 
 
   if @only is some(chosen) and not is_chosen(path, chosen) { return ideal }
 
-  place = Place { stage: @stage, field: path }
-  part = Part.nearest(kind, series, ideal) else {
-    @refusals.push(AccuracyRefusal { place, reason: :ordinary(:not_positive(ideal)) })
-    return none
+  selection = if @only is none or @accuracy is none {
+    select(kind, series, ideal, @accuracy)
+  } else {
+    @remembered.get_or_insert_by(
+      (kind, series, ideal.bits()),
+      () => select(kind, series, ideal, @accuracy),
+    )
   }
 
-  var choice: Choice = :single(part)
-  if @accuracy is some(accuracy) and not choice.is_within(accuracy, ideal) {
-    pair = Pair.nearest(kind, series, ideal) else panic("a value with a nearest member has a pair")
-    choice = :pair(pair)
-    if not choice.is_within(accuracy, ideal) {
-      // It's still recorded, so that a condition which reads it isn't tried on its ideal value.
+  place = Place { stage: @stage, field: path }
+  match selection {
+    :chosen(choice) => {
       @fields.push(Field { place, choice })
-      @refusals.push(AccuracyRefusal { place, reason: :inaccurate(part, pair, accuracy.percent()) })
-      return none
+      return choice.to_float()
+    }
+
+    :not_positive =>
+      @refusals.push(AccuracyRefusal { place, reason: :ordinary(:not_positive(ideal)) })
+    :inaccurate(nearest, pair, percent) => {
+      // It's still recorded, so that a condition which reads it isn't tried on its ideal value.
+      @fields.push(Field { place, choice: :pair(pair) })
+      @refusals.push(AccuracyRefusal { place, reason: :inaccurate(nearest, pair, percent) })
     }
   }
 
-  @fields.push(Field { place, choice })
-  choice.to_float()
+  none
 }
 
 // Whether this is a trial that snaps nothing in the value at `path`, which can then stay as it is.
@@ -137,7 +145,8 @@ fn Survey.refuse(
   claim @stage == old @stage, @accuracy == old @accuracy, @only == old @only, @fields == old @fields
   claim @refusals.size >= old @refusals.size + if broken is none { 0 } else { 1 }
 
-  inquiry = Inquiry { stage: @stage, accuracy: @accuracy, path, rules, fields: @fields[start..] }
+  trial = Survey { stage: @stage, accuracy: @accuracy }
+  var inquiry = Inquiry { path, rules, fields: @fields[start..], trial }
   if @only is none {
     @refusals.append(inquiry.refusals(broken, attempt))
   } else if broken is some(at) {
