@@ -144,7 +144,7 @@ fn Inquiry.refusal(self, path: Str, at: Int) -> AccuracyRefusal {
   condition: Text = rule.message else rule.source
   reason: AccuracyReason = match @fields.first_where(field => field.place.field == path)?.choice {
     some(:single(part)) => :ordinary(:out_of_range(part, condition))
-    some(:pair(pair)) => :pair_out_of_range(pair, condition)
+    some(:pair(pair)) => :pair_out_of_range(pair.value, condition)
     none => :ordinary(:broken_condition(condition))
   }
 

@@ -4,7 +4,8 @@ import ./part { Kind, Pair, Part }
 import ./series { Series }
 import ./snap { Ideal, in_units }
 
-pub type Choice = single(Part) | pair(Pair)
+// The Box keeps a field with one part small.
+pub type Choice = single(Part) | pair(Box<Pair>)
 
 pub type Selection =
   | chosen(Choice)
@@ -18,8 +19,12 @@ pub fn select(kind: Kind, series: Series, ideal: F64, accuracy: Accuracy?) -> Se
   if Choice.single(part).is_within(wanted, ideal) { return :chosen(:single(part)) }
 
   pair = Pair.nearest(kind, series, ideal) else return :not_positive
-  if Choice.pair(pair).is_within(wanted, ideal) { return :chosen(:pair(pair)) }
-  :inaccurate(part, pair, wanted.percent())
+  choice = Choice.pair(Box.of(pair))
+  if choice.is_within(wanted, ideal) {
+    :chosen(choice)
+  } else {
+    :inaccurate(part, pair, wanted.percent())
+  }
 }
 
 pub fn Choice.to_float(self) -> F64 {

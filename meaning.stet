@@ -29,7 +29,7 @@ spec fn choice_for(kind: Kind, series: Series, ideal: F64, accuracy: Accuracy?) 
   wanted = accuracy else return single
   if is_near(single, wanted, ideal) { return single }
 
-  pair = Choice.pair(try Pair.nearest(kind, series, ideal))
+  pair = Choice.pair(Box.of(try Pair.nearest(kind, series, ideal)))
   if is_near(pair, wanted, ideal) { pair } else { none }
 }
 

@@ -76,11 +76,14 @@ fn nearest_in_decade(digits: Int, mantissas: [Mantissa]) -> Int {
   claim wins_in_decade(digits, result, 1000)
   claim every mantissa in mantissas { wins_in_decade(digits, result, mantissa) }
 
-  var nearest = 1000
+  var nearest = 1000, best_distance = 1000 * mantissa_place - digits
   for mantissa in mantissas {
+    invariant best_distance == (nearest * mantissa_place - digits).abs()
+
     distance = (mantissa * mantissa_place - digits).abs()
-    best_distance = (nearest * mantissa_place - digits).abs()
-    if (distance, mantissa) < (best_distance, nearest) { nearest = mantissa }
+    if (distance, mantissa) < (best_distance, nearest) {
+      (nearest, best_distance) = (mantissa, distance)
+    }
   }
 
   nearest

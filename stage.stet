@@ -118,7 +118,7 @@ fn Survey.snap(edit self, path: Str, kind: Kind, series: Series, ideal: F64) -> 
       @refusals.push(AccuracyRefusal { place, reason: :ordinary(:not_positive(ideal)) })
     :inaccurate(nearest, pair, percent) => {
       // It's still recorded, so that a condition which reads it isn't tried on its ideal value.
-      @fields.push(Field { place, choice: :pair(pair) })
+      @fields.push(Field { place, choice: :pair(Box.of(pair)) })
       @refusals.push(AccuracyRefusal { place, reason: :inaccurate(nearest, pair, percent) })
     }
   }

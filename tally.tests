@@ -8,7 +8,7 @@ fn field(name: Str, kind: Kind, series: Series, ideal: F64) -> Field {
 
 fn paired(name: Str, series: Series, ohms: F64) -> Field {
   pair = Pair.nearest(:resistor, series, ohms) else panic("it's positive")
-  Field { place: Place { stage: "input", field: name }, choice: :pair(pair) }
+  Field { place: Place { stage: "input", field: name }, choice: :pair(Box.of(pair)) }
 }
 
 fn summary(fields: [Field]) -> List<Text> {
