@@ -1,5 +1,5 @@
 # partsheet
-Turns the stages of an analog filter into a sheet of parts to order. It reads any record, snaps each resistor and capacitor to the nearest member of its standard series, and groups the identical parts. A value that snaps out of its declared range is refused.
+Turns the stages of an analog filter into a sheet of parts to order. It reads any record, snaps each resistor and capacitor to the nearest member of its standard series, and groups the identical parts. A value that snaps out of its declared range is refused. Where one part isn't near enough, it finds a pair.
 
 ## Using it
 Add it to your program with `stet add PATH_TO_THIS_FOLDER local/partsheet`. It needs no grants.
@@ -32,21 +32,67 @@ Qty  Part        Value  Series  Stages
 ```
 demo/main.stet works out a whole filter. Build it with `stet build demo/main.stet`.
 
+### Holding a stage to an accuracy
+`add_within` takes an accuracy in percent, for each of the stage's components. One whose nearest member isn't within it gets the nearest pair from its series: two resistors in series, or two capacitors in parallel. If that isn't within it either, the stage is refused. `as_built_within` gives the stage back with the values that were ordered.
+
+```stet
+import local/partsheet { E12, E96, Farads, Ohms, Sheet, as_built_within }
+
+data SallenKey { r1: Ohms<E96>, r2: Ohms<E96>, c1: Farads<E12>, c2: Farads<E12>, q: F64 }
+
+fn main() {
+  ideal = SallenKey { r1: 10e3, r2: 10e3, c1: 5.07e-9, c2: 4.32e-9, q: 0.5412 }
+  var sheet = Sheet.new()
+  sheet.add_within("first", ideal, 1.0)
+  sheet.add_within("tight", ideal, 0.4) catch refused { Console.print("{refused}") }
+
+  built = as_built_within("first", ideal, 1.0)
+  Console.print("as built, c1 is {built.c1} and c2 is {built.c2}")
+  Console.print("{sheet}")
+}
+```
+```text
+tight.c2: neither 4.7 nF E12 nor 3.3 nF + 1 nF E12 is within 0.4%
+as built, c1 is 5.09e-9 and c2 is 4.3e-9
+Qty  Part        Value  Series  Stages
+  2  resistor    10 kΩ  E96     first (r1, r2)
+  1  capacitor  390 pF  E12     first (c1 2/2)
+  1  capacitor    1 nF  E12     first (c2 2/2)
+  1  capacitor  3.3 nF  E12     first (c2 1/2)
+  1  capacitor  4.7 nF  E12     first (c1 1/2)
+
+first.c1: 4.7 nF + 390 pF in parallel
+first.c2: 3.3 nF + 1 nF in parallel
+```
+A pair's smaller part is at least a hundredth of its larger. A range is tested on the sum, and never changes which parts are chosen. The accuracy is about the parts' nominal values, so their own tolerances come on top of it.
+
+These calls fail with `AccuracyRefused`, whose `refusals` each have a `place` and one of these as their `reason`:
+
+| Reason | What's wrong |
+|-|-|
+| `:inaccurate(nearest, pair, percent)` | Neither the nearest member nor the nearest pair is within the accuracy. |
+| `:pair_out_of_range(pair, condition)` | The pair's sum is out of range. |
+| `:invalid_accuracy(percent)` | The accuracy is negative, infinite or NaN. |
+| `:ordinary(reason)` | Anything that `add` refuses too, such as one part that's out of range. |
+
 ### Describing a stage
 - **A component** is a field whose unit is `Ohms<S>` or `Farads<S>`, where S is E3, E6, E12, E24, E48, E96 or E192. A plain `F64` isn't one, and is passed over like the stage's other data. So is a column of a `table`.
 - **Its range** is a `where`, on its type, on the field, on its record or on a record further out, as in `where input.r <= 5e3`. The ideal value has to meet that too, so `Resistor(x)` panics if x is outside it. For a computed value that may be, use `Resistor.of(x)`, which returns none. Write a range's ends out, as in `2.2e-9`, since `2.2 * 1e-9` is a slightly larger float and rules out 2.2 nF.
 - **Prefer a `where` to a `claim`.** A claim on a record is a range only if Stet can run it, and it doesn't run one that passes self to a plain function or method, or calls a recursive spec function. Only your own `stet prove` catches a value that breaks one of those.
 - **Components can be at any depth,** in records, tuples, lists, arrays, a Map's values, optionals and variants. A place then looks like `ladder.sections[2].shunt`.
-- **A record that can't be read stops your build.** Unless it's a `data` record, it needs the line `MyStage is partsheet.Stage { may read, build }`. Add `skip name` there for a field of a type that the package doesn't know, such as a Set. That field needs a default, and mustn't hold a component. A condition that could read it stops your build too, since it couldn't be tested.
+- **A record that can't be read stops your build.** Unless it's a `data` record, it needs the line `MyStage is partsheet.Stage { may read, build }`. Add `skip name` there for a field of a type that the package doesn't know, such as a Set. That field needs a default, and mustn't hold a component. A condition that could read it stops your build too, since it couldn't be tested. So does asking for that stage as built, since the field would lose its value.
 
 ### Calls
 | Call | What it does |
 |-|-|
 | `Sheet.new()` | Makes an empty sheet. |
 | `sheet.add(name, stage)` | Adds all of a stage's components. Or it adds none, and fails with `Refused`, whose `refusals` each have a `place` and a `reason`. |
-| `"{sheet}"` | Renders the table. |
-| `sheet.lines()` | Returns its rows as data, each with a `part`, its `places` and a `quantity()`. A part has `kind`, `series`, `to_float()` and `value_text()`. |
+| `sheet.add_within(name, stage, percent)` | Does the same, with each component within that accuracy. It fails with `AccuracyRefused`. |
+| `as_built(name, stage)`, `as_built_within(name, stage, percent)` | Return the same record, with each component holding its part's value or its pair's sum. They fail as adding it would, and the name is for the refusals. |
+| `"{sheet}"` | Renders the table, and a line for each pair. |
+| `sheet.lines()` | Returns its rows as data, each with a `part`, its `places` and a `quantity()`. A part has `kind`, `series`, `to_float()` and `value_text()`. For a pair's parts, a place's `field` is `c1 1/2` or `c1 2/2`. |
 | `Part.nearest(:resistor, :e96, ohms)` | Snaps one value, with no range. |
+| `Pair.nearest(:resistor, :e96, ohms)` | Finds the nearest pair, which has `larger`, `smaller`, `to_float()` and `value_text()`. |
 
 ## What's proved
 - Every part's value belongs to its series, as series.stet lists them.

@@ -1,23 +1,32 @@
 #!/bin/sh
-# Adds the package to a new program, as a user would. The README's example has to print what it
-# shows, and a record that could hide a component or its range has to stop the build.
+# Adds the package to a new program, as a user would. The README's examples have to print what
+# they show, and a record that could hide a component or its range has to stop the build.
 set -e
 package=$PWD
 folder=$(mktemp -d)
 trap 'rm -r "$folder"' EXIT
 
-readme_block() { sed -n "/^\`\`\`$1\$/,/^\`\`\`\$/p" "$package/README.md" | sed '/^```/d'; }
+# Takes a language and a number, and prints that one of its blocks.
+readme_block() {
+  awk -v start="\`\`\`$1" -v wanted="$2" '
+    /^```/ { inside = $0 == start && ++seen == wanted; next }
+    inside' "$package/README.md"
+}
 
 cd "$folder"
 stet new program tool empty
 cd program
 stet add "$package" local/partsheet
 
-readme_block stet > src/main.stet
-stet prove
-stet build -o example
-./example | sed '/^$/d' > printed
-readme_block text | diff - printed
+for number in 1 2; do
+  readme_block stet $number > src/main.stet
+  stet prove
+  stet build -o example
+  ./example > printed
+
+  # Printing a sheet adds a blank line after it.
+  { readme_block text $number; echo; } | diff - printed
+done
 
 # Takes the declaration of a type `Hiding`, a value of it, and some words of the error.
 expect_refused() {
