@@ -1,7 +1,7 @@
 // How near a value has to be to its ideal. It's tested on whole numbers, so that 1.2 is exactly 4%
 // below 1.25.
 import big { Integer }
-import ./snap { Ideal, in_units }
+import ./snap { Ideal, in_smaller_units, in_units }
 
 // The percentage digits × 10^exponent.
 pub data Accuracy { digits: Int where it >= 0, exponent: Int where -400 <= it <= 400 }
@@ -26,12 +26,14 @@ pub fn Accuracy.allows(self, ideal: Ideal, digits: Int, exponent: Int) -> Bool {
   // Both sides are in units of the percentage's last place, or of 1% if that's smaller.
   last_place = min(@exponent, 0)
   allowed = shifted(target.mul_int(@digits), @exponent - last_place)
+  proof is_same_in_any_unit(self, ideal, digits, exponent, unit, last_place)
   shifted(error.mul_int(100), -last_place).compare(allowed) <= 0
 }
 
 fn shifted(number: Integer, places: Size) -> Integer {
   claim result.value() == number.value() * Int(10).power(places)
 
+  proof powers_agree(places)
   number.mul(Integer.from_int(10).pow(places))
 }
 
@@ -40,4 +42,53 @@ pub spec fn is_within_accuracy(accuracy: Accuracy, ideal: Ideal, value: Int) -> 
   target = in_units(ideal.digits, ideal.exponent, -500)
   (value - target).abs() * in_units(100, 0, -400)
     <= target * in_units(accuracy.digits, accuracy.exponent, -400)
+}
+
+proof fn is_same_in_any_unit(
+  accuracy: Accuracy,
+  ideal: Ideal,
+  digits: Int,
+  exponent: Int,
+  unit: Int,
+  last_place: Int,
+) {
+  require -500 <= unit <= min(ideal.exponent, exponent)
+  require -400 <= last_place <= min(accuracy.exponent, 0)
+
+  spec target = in_units(ideal.digits, ideal.exponent, unit)
+  spec value = in_units(digits, exponent, unit)
+
+  claim is_within_accuracy(accuracy, ideal, in_units(digits, exponent, -500))
+    == (in_units((value - target).abs() * 100, 0, last_place)
+      <= in_units(target * accuracy.digits, accuracy.exponent, last_place))
+
+  in_smaller_units(ideal.digits, ideal.exponent, unit, -500)
+  in_smaller_units(digits, exponent, unit, -500)
+  in_smaller_units(100, 0, last_place, -400)
+  in_smaller_units(accuracy.digits, accuracy.exponent, last_place, -400)
+  scales_cancel(
+    value,
+    target,
+    in_units(100, 0, last_place),
+    in_units(accuracy.digits, accuracy.exponent, last_place),
+    Int(10).power(unit + 500),
+    Int(10).power(last_place + 400),
+  )
+}
+
+proof fn scales_cancel(value: Int, target: Int, whole: Int, share: Int, scale: Int, other: Int) {
+  require scale >= 1, other >= 1
+  claim ((value * scale - target * scale).abs() * (whole * other)
+      <= target * scale * (share * other))
+    == ((value - target).abs() * whole <= target * share)
+
+  prove (value * scale - target * scale).abs() == (value - target).abs() * scale
+  prove scale * other >= 1
+}
+
+proof fn powers_agree(places: Int) {
+  require places >= 0
+  claim big.power(10, places) == Int(10).power(places)
+
+  if places > 0 { powers_agree(places - 1) }
 }

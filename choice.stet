@@ -2,7 +2,7 @@
 import ./accuracy { Accuracy, is_within_accuracy }
 import ./part { Kind, Pair, Part }
 import ./series { Series }
-import ./snap { Ideal, in_units }
+import ./snap { Ideal, in_smaller_units, in_units }
 
 // The Box keeps a field with one part small.
 pub type Choice = single(Part) | pair(Box<Pair>)
@@ -39,7 +39,11 @@ fn Choice.is_within(self, accuracy: Accuracy, ideal: F64) -> Bool {
 
   (digits, exponent) = match self {
     :single(part) => (Int(part.value.mantissa), Int(part.value.exponent))
-    :pair(pair) => pair.sum()
+    :pair(pair) => {
+      spec (larger, smaller) = (pair.larger.value, pair.smaller.value)
+      proof in_smaller_units(larger.mantissa, larger.exponent, smaller.exponent, -500)
+      pair.sum()
+    }
   }
 
   accuracy.allows(Ideal.from_float(ideal) else return false, digits, exponent)

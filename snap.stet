@@ -154,7 +154,7 @@ proof fn wins_in_every_decade(
   }
 }
 
-proof fn in_smaller_units(digits: Int, exponent: Int, unit: Int, smaller: Int) {
+pub proof fn in_smaller_units(digits: Int, exponent: Int, unit: Int, smaller: Int) {
   require smaller <= unit <= exponent
   claim in_units(digits, exponent, smaller)
     == in_units(digits, exponent, unit) * Int(10).power(unit - smaller)

@@ -31,7 +31,31 @@ pub fn snap_pair(ideal: Ideal, series: Series) -> (Standard, Standard) {
   }
 
   (digits, exponent) = ideal.widened()
-  (larger, smaller) = nearest_rungs(digits, ladder(series.mantissas))
+  rungs = ladder(series.mantissas)
+  prove series.mantissas.has(100)
+  prove rungs.has(rung_of(100, 2)) and rungs.has(rung_of(100, 4))
+  (larger, smaller) = nearest_rungs(digits, rungs)
+  prove every first in series.mantissas {
+    every second in series.mantissas {
+      every first_decade: Int, second_decade: Int {
+        is_as_good_a_pair(
+          ideal,
+          larger.member(exponent),
+          smaller.member(exponent),
+          first,
+          first_decade,
+          second,
+          second_decade,
+        )
+      }
+    }
+  } by {
+    pair_wins_in_every_decade(
+      ideal, digits, exponent, series.mantissas, rungs, larger, smaller, first, first_decade,
+      second, second_decade,
+    )
+  }
+
   (larger.member(exponent), smaller.member(exponent))
 }
 
@@ -42,10 +66,37 @@ fn Rung.member(self, exponent: Int) -> Standard {
 
 // The members in all five decades, rising.
 fn ladder(mantissas: [Mantissa]) -> List<Rung> {
+  proved require mantissas.is_sorted()
+  claim is_rising(result)
+  claim every rung in result { mantissas.has(rung.mantissa) and rung.is_exact() }
+  claim has_every_rung(result, mantissas)
+
   var rungs = List<Rung>()
   rungs.reserve(rung_places.size * mantissas.size)
   for decade, place in rung_places {
-    for mantissa in mantissas {
+    invariant is_rising(rungs)
+    invariant every rung in rungs {
+      mantissas.has(rung.mantissa) and rung.is_exact() and rung.decade < decade
+    }
+
+    invariant every done in 0..decade {
+      every mantissa in mantissas { rungs.has(rung_of(mantissa, done)) }
+    }
+
+    for at, mantissa in mantissas {
+      invariant is_rising(rungs)
+      invariant every rung in rungs { mantissas.has(rung.mantissa) and rung.is_exact() }
+      invariant every rung in rungs {
+        rung.decade < decade
+          or (rung.decade == decade and at > 0 and rung.mantissa <= mantissas[at - 1])
+      }
+
+      invariant every done in 0..decade {
+        every each in mantissas { rungs.has(rung_of(each, done)) }
+      }
+
+      invariant every each in mantissas[..at] { rungs.has(rung_of(each, decade)) }
+
       rungs.push(Rung { mantissa, decade, value: mantissa * place })
     }
   }
@@ -54,22 +105,46 @@ fn ladder(mantissas: [Mantissa]) -> List<Rung> {
 }
 
 fn nearest_rungs(target: Int, rungs: [Rung]) -> (Rung, Rung) {
+  proved require is_rising(rungs)
+  proved require rungs.any(rung => 2 * rung.value <= target),
+    rungs.any(rung => rung.value >= target)
+  require 0 < target < digits_limit
+  claim rungs.has(result.0), rungs.has(result.1), go_together(result.0.value, result.1.value)
+  claim wins_among(target, result.0, result.1, rungs)
+
   // Two of the first are no more than the target, and the last is enough by itself. So a larger
   // part that isn't between them only makes the sum worse.
   first = rungs.partition_point(rung => 2 * rung.value <= target) - 1
   last = rungs.partition_point(rung => rung.value < target)
 
   var best = (rungs[first], rungs[first])
-  for larger in rungs[first..=last] {
+  for at in first..last + 1 {
+    invariant rungs.has(best.0), rungs.has(best.1), go_together(best.0.value, best.1.value)
+    invariant every done in first..at {
+      every other in rungs {
+        pair_wins(target, best.0.value, best.1.value, rungs[done].value, other.value)
+      }
+    }
+
+    larger = rungs[at]
     smaller = best_partner(target, larger, rungs)
     if rank(target, larger, smaller) < rank(target, best.0, best.1) { best = (larger, smaller) }
   }
 
+  prove pair_wins(target, best.0.value, best.1.value, rungs[first].value, rungs[first].value)
+  prove pair_wins(target, best.0.value, best.1.value, rungs[last].value, rungs[last].value)
   best
 }
 
 // Of the rungs from a hundredth of `larger` up to itself, the one that brings it nearest.
 fn best_partner(target: Int, larger: Rung, rungs: [Rung]) -> Rung {
+  proved require is_rising(rungs), rungs.has(larger)
+  require 0 < target < digits_limit
+  claim rungs.has(result), go_together(larger.value, result.value)
+  claim every other in rungs {
+    pair_wins(target, larger.value, result.value, larger.value, other.value)
+  }
+
   least = larger.value.ceil_div(100)
   wanted = (target - larger.value).clamp(least, larger.value)
   at = rungs.partition_point(rung => rung.value < wanted)
@@ -119,4 +194,149 @@ spec fn pair_wins(target: Int, larger: Int, smaller: Int, first: Int, second: In
   not go_together(first, second)
     or (wins(target, larger + smaller, first + second)
       and (larger + smaller != first + second or larger - smaller <= first - second))
+}
+
+spec fn rung_of(mantissa: Mantissa, decade: Int) -> Rung {
+  require 0 <= decade <= 4
+
+  Rung { mantissa, decade, value: mantissa * rung_places[decade] }
+}
+
+spec fn Rung.is_exact(self) -> Bool { @value == @mantissa * rung_places[@decade] }
+
+spec fn is_rising(rungs: [Rung]) -> Bool {
+  every high in 0..rungs.size {
+    every low in 0..high { rungs[low].value <= rungs[high].value }
+  }
+}
+
+spec fn has_every_rung(rungs: [Rung], mantissas: [Mantissa]) -> Bool {
+  every decade in 0..5 {
+    every mantissa in mantissas { rungs.has(rung_of(mantissa, decade)) }
+  }
+}
+
+spec fn wins_among(target: Int, larger: Rung, smaller: Rung, rungs: [Rung]) -> Bool {
+  every first in rungs {
+    every second in rungs {
+      pair_wins(target, larger.value, smaller.value, first.value, second.value)
+    }
+  }
+}
+
+// A pair whose larger part is below the ideal's decade and the one before is less than two of the
+// lowest member there. One whose larger part is beyond the next decade is more than two of the
+// lowest member there. Any other pair is on the ladder.
+proof fn pair_wins_in_every_decade(
+  ideal: Ideal,
+  digits: Int,
+  exponent: Int,
+  mantissas: [Mantissa],
+  rungs: [Rung],
+  larger: Rung,
+  smaller: Rung,
+  first: Mantissa,
+  first_decade: Int,
+  second: Mantissa,
+  second_decade: Int,
+) {
+  require 100 * mantissa_place <= digits < digits_limit
+  require ideal.exponent - 16 <= exponent <= ideal.exponent
+  require digits == in_units(ideal.digits, ideal.exponent, exponent)
+  require mantissas.has(100), mantissas.has(first), mantissas.has(second)
+  require has_every_rung(rungs, mantissas), wins_among(digits, larger, smaller, rungs)
+  require larger.is_exact(), smaller.is_exact()
+  claim is_as_good_a_pair(
+    ideal,
+    larger.member(exponent),
+    smaller.member(exponent),
+    first,
+    first_decade,
+    second,
+    second_decade,
+  )
+
+  unit = min(min(first_decade, second_decade), -500)
+  lowest = exponent + 11
+  scale = Int(10).power(exponent - unit)
+  in_smaller_units(ideal.digits, ideal.exponent, exponent, unit)
+  rung_in_units(larger.mantissa, larger.decade, exponent, unit)
+  rung_in_units(smaller.mantissa, smaller.decade, exponent, unit)
+  prove in_units(ideal.digits, ideal.exponent, unit) == digits * scale
+  prove in_units(larger.mantissa, larger.member(exponent).exponent, unit) == larger.value * scale
+  prove in_units(smaller.mantissa, smaller.member(exponent).exponent, unit) == smaller.value * scale
+  high = in_units(first, first_decade, unit)
+  low = in_units(second, second_decade, unit)
+  if not go_together(high, low) { return }
+
+  if first_decade < lowest + 2 or first_decade > lowest + 4 {
+    decade = if first_decade < lowest + 2 { 2 } else { 4 }
+    bound = rung_of(100, decade)
+    prove rungs.has(bound)
+    rung_in_units(100, decade, exponent, unit)
+    decades_order(first, first_decade, 100, lowest + decade, unit)
+    decades_order(1000 - 1, lowest + 4, first, first_decade, unit)
+    rung_in_units(999, 4, exponent, unit)
+    pair_wins_when_scaled(digits, larger.value, smaller.value, bound.value, bound.value, scale)
+    prove 2 * rung_of(100, 2).value * scale <= digits * scale <= rung_of(100, 4).value * scale
+    prove if decade == 2 {
+      high + low < 2 * bound.value * scale
+    } else {
+      high + low > 2 * bound.value * scale
+    }
+  } else {
+    decades_order(first, first_decade, second, second_decade, unit)
+    decades_order(second, second_decade + 2, first, first_decade, unit)
+    in_smaller_units(second, second_decade + 2, second_decade, unit)
+    prove first_decade - 2 <= second_decade <= first_decade
+    (upper, lower) =
+      (rung_of(first, first_decade - lowest), rung_of(second, second_decade - lowest))
+    prove rungs.has(upper) and rungs.has(lower)
+    rung_in_units(first, upper.decade, exponent, unit)
+    rung_in_units(second, lower.decade, exponent, unit)
+    pair_wins_when_scaled(digits, larger.value, smaller.value, upper.value, lower.value, scale)
+    prove high == upper.value * scale and low == lower.value * scale
+    prove pair_wins(digits * scale, larger.value * scale, smaller.value * scale, high, low)
+  }
+}
+
+proof fn rung_in_units(mantissa: Mantissa, decade: Int, exponent: Int, unit: Int) {
+  require 0 <= decade <= 4, unit <= exponent
+  claim in_units(mantissa, exponent + 11 + decade, unit)
+    == mantissa * rung_places[decade] * Int(10).power(exponent - unit)
+
+  in_smaller_units(mantissa, exponent + 11 + decade, exponent, unit)
+  prove Int(10).power(11 + decade) == rung_places[decade] by { cases decade }
+}
+
+// A member of a lower decade is less than one of a higher.
+proof fn decades_order(
+  low: Mantissa,
+  low_decade: Int,
+  high: Mantissa,
+  high_decade: Int,
+  unit: Int,
+) {
+  require unit <= low_decade, unit <= high_decade
+  claim if low_decade < high_decade {
+    in_units(low, low_decade, unit) < in_units(high, high_decade, unit)
+  }
+
+  power_grows_with_exponent(10, low_decade - unit, high_decade - unit)
+}
+
+proof fn pair_wins_when_scaled(
+  target: Int,
+  larger: Int,
+  smaller: Int,
+  first: Int,
+  second: Int,
+  scale: Int,
+) {
+  require scale >= 1, pair_wins(target, larger, smaller, first, second)
+  claim pair_wins(target * scale, larger * scale, smaller * scale, first * scale, second * scale)
+
+  if go_together(first, second) {
+    wins_when_scaled(target, larger + smaller, first + second, scale)
+  }
 }
