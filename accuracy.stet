@@ -8,6 +8,11 @@ pub data Accuracy { digits: Int where it >= 0, exponent: Int where -400 <= it <=
 
 // Takes a float as the decimal that it prints as. Returns none if it's negative, infinite or NaN.
 pub fn Accuracy.from_percent(percent: F64) -> Accuracy? {
+  claim (result is not none) == (percent.decimal_digits() is some((digits, _)) and digits >= 0)
+  claim if result is some(accuracy) {
+    percent.decimal_digits() == (accuracy.digits, accuracy.exponent)
+  }
+
   (digits, exponent) = try percent.decimal_digits()
   if digits >= 0 { Accuracy { digits, exponent } } else { none }
 }

@@ -2,7 +2,7 @@
 import ./accuracy { Accuracy, is_within_accuracy }
 import ./part { Kind, Pair, Part }
 import ./series { Series }
-import ./snap { Ideal, in_smaller_units, in_units }
+import ./snap { Ideal }
 
 // The Box keeps a field with one part small.
 pub type Choice = single(Part) | pair(Box<Pair>)
@@ -39,11 +39,7 @@ fn Choice.is_within(self, accuracy: Accuracy, ideal: F64) -> Bool {
 
   (digits, exponent) = match self {
     :single(part) => (Int(part.value.mantissa), Int(part.value.exponent))
-    :pair(pair) => {
-      spec (larger, smaller) = (pair.larger.value, pair.smaller.value)
-      proof in_smaller_units(larger.mantissa, larger.exponent, smaller.exponent, -500)
-      pair.sum()
-    }
+    :pair(pair) => pair.sum()
   }
 
   accuracy.allows(Ideal.from_float(ideal) else return false, digits, exponent)
@@ -53,13 +49,11 @@ fn Choice.is_within(self, accuracy: Accuracy, ideal: F64) -> Bool {
 // as.
 pub spec fn is_near(choice: Choice, accuracy: Accuracy, ideal: F64) -> Bool {
   total = match choice {
-    :single(part) => exact_value(part)
-    :pair(pair) => exact_value(pair.larger) + exact_value(pair.smaller)
+    :single(part) => part.exact_value()
+    :pair(pair) => pair.larger.exact_value() + pair.smaller.exact_value()
   }
 
   ideal.decimal_digits() is some((digits, exponent))
     and digits > 0
     and is_within_accuracy(accuracy, Ideal { digits, exponent }, total)
 }
-
-spec fn exact_value(part: Part) -> Int { in_units(part.value.mantissa, part.value.exponent, -500) }

@@ -1,6 +1,9 @@
 // A resistor or a capacitor that can be ordered, and a pair of them.
 import ./series { Series }
-import ./snap { Ideal, Standard, is_as_good, is_as_good_a_pair, is_pair, snap, snap_pair }
+import ./snap {
+  Ideal, Standard, in_smaller_units, in_units, is_as_good, is_as_good_a_pair, is_pair, snap,
+  snap_pair,
+}
 
 // `wiring` is how two are joined so that their values add.
 pub table Kind | symbol: Str | wiring: Str {
@@ -30,6 +33,9 @@ pub fn Part.nearest(kind: Kind, series: Series, ideal: F64) -> Part? {
 
 // The value in ohms or farads. It's the same float as the value written out, such as 4.7e-9.
 pub fn Part.to_float(self) -> F64 { F64.from_decimal(@value.mantissa, @value.exponent) }
+
+// The value in units of 1e-500.
+internal spec fn Part.exact_value(self) -> Int { in_units(@value.mantissa, @value.exponent, -500) }
 
 // The value as a catalog gives it, such as "4.7 kΩ". Beyond the prefixes, it's like "470e-18 F".
 pub fn Part.value_text(self) -> Text {
@@ -102,7 +108,10 @@ pub fn Pair.to_float(self) -> F64 {
 
 // The exact sum, as digits and a power of ten.
 internal fn Pair.sum(self) -> (Int, Int) {
+  claim in_units(result.0, result.1, -500) == @larger.exact_value() + @smaller.exact_value()
+
   (larger, smaller) = (@larger.value, @smaller.value)
+  proof in_smaller_units(larger.mantissa, larger.exponent, smaller.exponent, -500)
   scale = Int(10).pow(larger.exponent - smaller.exponent)
   (larger.mantissa * scale + smaller.mantissa, smaller.exponent)
 }

@@ -1,7 +1,10 @@
 // This file is only here for its proofs, and the package's users can't import it. The claims about
 // reading a record or a variant are proved for each type that's read, so this reads every shape.
+import ./accuracy { Accuracy }
+import ./choice { is_near }
 import ./partsheet {
-  E3, E6, E12, E24, E48, E96, E192, Farads, Ohms, Part, Refused, Series, Sheet, Stage, listed,
+  AccuracyRefused, Kind, Pair, as_built, as_built_within, E3, E6, E12, E24, E48, E96, E192, Farads,
+  Ohms, Part, Refused, Series, Sheet, Stage, listed,
 }
 import ./tally { Field }
 
@@ -38,6 +41,35 @@ pub fn add_design(edit sheet: Sheet, name: Str, design: Design) fails Refused {
   sheet.add(name, design)
 }
 
+pub fn add_design_within(edit sheet: Sheet, name: Str, design: Design, percent: F64)
+    fails AccuracyRefused {
+  spec wanted = Accuracy.from_percent(percent)
+
+  claim if succeeds {
+    listed(sheet.fields) == listed(old sheet.fields) + Stage.components(design, name, "", wanted)
+  }
+
+  claim succeeds == (wanted is not none and Stage.as_built(design, wanted) is not none)
+
+  sheet.add_within(name, design, percent)
+}
+
+pub fn build_design(design: Design) -> Design fails Refused {
+  claim succeeds == (Stage.as_built(design, none) is not none)
+  claim if succeeds { identical(some(result), Stage.as_built(design, none)) }
+
+  as_built("s", design)
+}
+
+pub fn build_design_within(design: Design, percent: F64) -> Design fails AccuracyRefused {
+  spec wanted = Accuracy.from_percent(percent)
+
+  claim succeeds == (wanted is not none and Stage.as_built(design, wanted) is not none)
+  claim if succeeds { identical(some(result), Stage.as_built(design, wanted)) }
+
+  as_built_within("s", design, percent)
+}
+
 // A range in each place where one can be written: on a type, a field, a record and an outer record.
 pub data Amplifier { load: Load, input: Section } where input.r >= 100
 
@@ -63,6 +95,37 @@ pub fn add_amplifier(edit sheet: Sheet, name: Str, stage: Amplifier) fails Refus
   }
 
   sheet.add(name, stage)
+}
+
+// What an engineer relies on at an accuracy, again without the reader's definitions. The stage that
+// comes back has what was ordered, and is in range since it's an Amplifier.
+pub fn order_amplifier(stage: Amplifier, percent: F64) -> (Sheet, Amplifier) fails AccuracyRefused {
+  claim if succeeds {
+    (sheet, built) = result
+    sheet.fields.size == 3
+      and is_held(sheet.fields[0], :resistor, :e24, F64(stage.load), percent)
+      and is_held(sheet.fields[1], :resistor, :e96, F64(stage.input.r), percent)
+      and is_held(sheet.fields[2], :capacitor, :e12, F64(stage.input.c), percent)
+      and identical(F64(built.load), sheet.fields[0].choice.to_float())
+      and identical(F64(built.input.r), sheet.fields[1].choice.to_float())
+      and identical(F64(built.input.c), sheet.fields[2].choice.to_float())
+      and identical(built.input.q, stage.input.q)
+  }
+
+  var ordered = Sheet.new()
+  ordered.add_within("s", stage, percent)
+  (ordered, as_built_within("s", stage, percent))
+}
+
+// Whether a field is within the accuracy, and only has a pair if its nearest member isn't.
+spec fn is_held(field: Field, kind: Kind, series: Series, ideal: F64, percent: F64) -> Bool {
+  accuracy = Accuracy.from_percent(percent) else return false
+  nearest = Part.nearest(kind, series, ideal) else return false
+  is_near(field.choice, accuracy, ideal) and match field.choice {
+    :single(part) => part == nearest
+    :pair(pair) => Pair.nearest(kind, series, ideal) == pair.value
+      and not is_near(:single(nearest), accuracy, ideal)
+  }
 }
 
 pub type OneOfEach = (Ohms<E3>, Ohms<E6>, Ohms<E12>, Ohms<E24>, Ohms<E48>, Ohms<E96>, Ohms<E192>)

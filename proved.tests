@@ -1,7 +1,6 @@
 test "a design with every shape is accepted" {
   section = Section { q: 0.707, r: 10e3, c: 1e-9 }
-  var sheet = Sheet.new()
-  add_design(edit sheet, "s", Design {
+  design = Design {
     title: "anti-alias",
     budget: 1.25,
     input: section,
@@ -14,9 +13,15 @@ test "a design with every shape is accepted" {
     loads: [100, 100],
     output: section,
     bleeder: Bleeder(1_000),
-  })
+  }
 
+  var sheet = Sheet.new()
+  add_design(edit sheet, "s", design)
   expect sheet.lines().sum(line => line.quantity()) == 18
+
+  add_design_within(edit sheet, "s", design, 0.0)
+  expect sheet.lines().sum(line => line.quantity()) == 36
+  expect build_design(design) == design and build_design_within(design, 0.0) == design
 }
 
 test "an amplifier is accepted or refused by its snapped values" {
@@ -24,6 +29,13 @@ test "an amplifier is accepted or refused by its snapped values" {
   var sheet = Sheet.new()
   expect add_amplifier(edit sheet, "s", Amplifier { load: 4_900, input }) succeeds
   expect add_amplifier(edit sheet, "s", Amplifier { load: 4_950, input }) fails Refused { .. }
+}
+
+test "an amplifier comes back with what was ordered" {
+  input = Section { q: 0.707, r: 10e3, c: 4.32e-9 }
+  (sheet, built) = order_amplifier(Amplifier { load: 4_990, input }, 1.0)
+  expect sheet.lines().size == 5
+  expect built == Amplifier { load: 4_980, input: Section { ..input, c: 4.3e-9 } }
 }
 
 expect sheet_of_each((611, 611, 611, 611, 611, 611, 611)).lines().size == 7
