@@ -45,3 +45,4 @@
 - If there are pairs, the table is followed by a blank line and a line for each, in the order that they were added.
 - A stage as built has each component's part or sum, and its other data as it was. A stage that would be refused gives the same refusals instead.
 - Asking for a stage as built stops the build if its type has a skipped field, at any depth. Adding it still works.
+- A part or a sum that's beyond a float's range, such as 1.8e308, comes back as an infinity, and ranges are tested on that.

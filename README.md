@@ -97,18 +97,24 @@ These calls fail with `AccuracyRefused`, whose `refusals` each have a `place` an
 ## What's proved
 - Every part's value belongs to its series, as series.stet lists them.
 - Snapping a positive value gives a part of the kind and series that were asked for. No member of that series, in any decade, is closer, and a tie goes to the lower one. The value is the decimal that the standard library gives for the float.
+- `Pair.nearest` gives two parts of that kind and series, with the smaller at least a hundredth of the larger. No such pair, from any decades, has a closer sum. A tie goes to the lower sum, and then to the more nearly equal pair.
+- Whether a part or a pair is within an accuracy is decided exactly, on the decimals that the standard library gives for the ideal and the percentage.
 - When `sheet.add` succeeds, it has added one field for each component of the stage, and nothing else. Each is at its component's place, with the nearest part of that one's kind and series.
 - `sheet.add` succeeds exactly when every component has a nearest part, and those parts' `to_float()` values meet every `where` of the stage's types. Otherwise it fails with at least one refusal, and the sheet is unchanged.
-- Of the fields on a sheet, each one's part is on exactly one line. A line's quantity is the number of fields with that part, and its places are just theirs.
+- The same goes for `sheet.add_within`, where a component has its nearest part if that's within the accuracy, and otherwise its nearest pair. It succeeds exactly when the accuracy is finite and not negative, every component is then within it, and their `to_float()` values meet every `where`.
+- `as_built` and `as_built_within` succeed exactly when adding the stage would. Each component then holds the `to_float()` of the part or pair that adding it orders, and the other data is unchanged. Otherwise they fail with at least one refusal.
+- Of the fields on a sheet, each one's part, and each part of its pair, is on exactly one line. A line's quantity is the number of times that part is used, and its places are just those uses.
 
-**Where the proofs stop.** The two about `sheet.add` are proved for the stage types in proved.stet and the demo. Between them those have every shape and every series, and a range in each place where one can be written, but no skipped field, and no range that's a `claim`. Your own types go through the same code, and aren't proved separately. The proofs are about calls that return, so they don't rule out a panic, such as one in a condition of yours.
+**Where the proofs stop.** The ones about adding a stage and getting it back are proved for the stage types in proved.stet and the demo. Between them those have every shape and every series, and a range in each place where one can be written, but no skipped field, and no range that's a `claim`. Your own types go through the same code, and aren't proved separately. The proofs are about calls that return, so they don't rule out a panic, such as one in a condition of yours.
 
 **Checked on every call, for any type:** each value is built again from its snapped parts, and has to meet its own `where`, and the claims that Stet can run, before the stage can reach the sheet. If one were ever turned down with no refusal, `add` would panic and add nothing.
 
 **Only tested:**
 - Which place and condition a range's refusal names, that every field at fault gets one, and that the others don't. NOTES.md has the exceptions.
-- That `to_float()` is the part's value, and that the tables follow the IEC 60063 formula and its known exceptions.
-- The order of the lines, and the text of the table.
-- That a record which can't be read stops your build, as does a condition that could read a skipped field, and that very long stages stay fast.
+- Which reason a refusal gives, what it holds, and that a stage as built has the same refusals as adding it.
+- That `to_float()` is the part's value or the pair's sum, and that the tables follow the IEC 60063 formula and its known exceptions.
+- The order of the lines, the labels `1/2` and `2/2`, and the text of the table and the pairs' lines.
+- That a record which can't be read stops your build, as does a condition that could read a skipped field, or asking for a stage with one as built.
+- That very long stages stay fast, as do ten thousand paired fields.
 
-Whole sheets and their refusals are also compared with plain models, on resistors and capacitors in nested stages.
+Whole sheets and their refusals are also compared with plain models, on resistors and capacitors in nested stages, with and without an accuracy.
