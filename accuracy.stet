@@ -86,9 +86,6 @@ proof fn scales_cancel(value: Int, target: Int, whole: Int, share: Int, scale: I
   claim ((value * scale - target * scale).abs() * (whole * other)
       <= target * scale * (share * other))
     == ((value - target).abs() * whole <= target * share)
-
-  prove (value * scale - target * scale).abs() == (value - target).abs() * scale
-  prove scale * other >= 1
 }
 
 proof fn powers_agree(places: Int) {

@@ -33,8 +33,8 @@ pub fn Ideal.widened(self) -> (Int, Int) {
 
   var digits: Int = @digits, exponent: Int = @exponent
   while digits < 100 * mantissa_place {
+    // Only the way that the value is written changes.
     invariant digits == in_units(@digits, @exponent, exponent)
-    invariant @exponent - exponent <= 16
     decreases digits_limit - digits
 
     digits *= 10

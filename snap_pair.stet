@@ -32,7 +32,8 @@ pub fn snap_pair(ideal: Ideal, series: Series) -> (Standard, Standard) {
 
   (digits, exponent) = ideal.widened()
   rungs = ladder(series.mantissas)
-  prove series.mantissas.has(100)
+
+  // One rung is at most half of the ideal, and another is above it.
   prove rungs.has(rung_of(100, 2)) and rungs.has(rung_of(100, 4))
   (larger, smaller) = nearest_rungs(digits, rungs)
   prove every first in series.mantissas {
@@ -74,13 +75,8 @@ fn ladder(mantissas: [Mantissa]) -> List<Rung> {
   var rungs = List<Rung>()
   rungs.reserve(rung_places.size * mantissas.size)
   for decade, place in rung_places {
-    invariant is_rising(rungs)
     invariant every rung in rungs {
       mantissas.has(rung.mantissa) and rung.is_exact() and rung.decade < decade
-    }
-
-    invariant every done in 0..decade {
-      every mantissa in mantissas { rungs.has(rung_of(mantissa, done)) }
     }
 
     for at, mantissa in mantissas {
@@ -119,7 +115,6 @@ fn nearest_rungs(target: Int, rungs: [Rung]) -> (Rung, Rung) {
 
   var best = (rungs[first], rungs[first])
   for at in first..last + 1 {
-    invariant rungs.has(best.0), rungs.has(best.1), go_together(best.0.value, best.1.value)
     invariant every done in first..at {
       every other in rungs {
         pair_wins(target, best.0.value, best.1.value, rungs[done].value, other.value)
@@ -224,9 +219,8 @@ spec fn wins_among(target: Int, larger: Rung, smaller: Rung, rungs: [Rung]) -> B
   }
 }
 
-// A pair whose larger part is below the ideal's decade and the one before is less than two of the
-// lowest member there. One whose larger part is beyond the next decade is more than two of the
-// lowest member there. Any other pair is on the ladder.
+// A rival whose larger part is in the top three decades is on the ladder. Any other is beyond a
+// pair of equal rungs that's on the same side of the ideal, so whatever beats those beats it too.
 proof fn pair_wins_in_every_decade(
   ideal: Ideal,
   digits: Int,
@@ -262,9 +256,6 @@ proof fn pair_wins_in_every_decade(
   in_smaller_units(ideal.digits, ideal.exponent, exponent, unit)
   rung_in_units(larger.mantissa, larger.decade, exponent, unit)
   rung_in_units(smaller.mantissa, smaller.decade, exponent, unit)
-  prove in_units(ideal.digits, ideal.exponent, unit) == digits * scale
-  prove in_units(larger.mantissa, larger.member(exponent).exponent, unit) == larger.value * scale
-  prove in_units(smaller.mantissa, smaller.member(exponent).exponent, unit) == smaller.value * scale
   high = in_units(first, first_decade, unit)
   low = in_units(second, second_decade, unit)
   if not go_together(high, low) { return }
@@ -272,11 +263,9 @@ proof fn pair_wins_in_every_decade(
   if first_decade < lowest + 2 or first_decade > lowest + 4 {
     decade = if first_decade < lowest + 2 { 2 } else { 4 }
     bound = rung_of(100, decade)
-    prove rungs.has(bound)
     rung_in_units(100, decade, exponent, unit)
     decades_order(first, first_decade, 100, lowest + decade, unit)
     decades_order(1000 - 1, lowest + 4, first, first_decade, unit)
-    rung_in_units(999, 4, exponent, unit)
     pair_wins_when_scaled(digits, larger.value, smaller.value, bound.value, bound.value, scale)
     prove 2 * rung_of(100, 2).value * scale <= digits * scale <= rung_of(100, 4).value * scale
     prove if decade == 2 {
@@ -287,7 +276,8 @@ proof fn pair_wins_in_every_decade(
   } else {
     decades_order(first, first_decade, second, second_decade, unit)
     decades_order(second, second_decade + 2, first, first_decade, unit)
-    in_smaller_units(second, second_decade + 2, second_decade, unit)
+
+    // The smaller part is at most two decades down, so it's on the ladder too.
     prove first_decade - 2 <= second_decade <= first_decade
     (upper, lower) =
       (rung_of(first, first_decade - lowest), rung_of(second, second_decade - lowest))
@@ -296,7 +286,6 @@ proof fn pair_wins_in_every_decade(
     rung_in_units(second, lower.decade, exponent, unit)
     pair_wins_when_scaled(digits, larger.value, smaller.value, upper.value, lower.value, scale)
     prove high == upper.value * scale and low == lower.value * scale
-    prove pair_wins(digits * scale, larger.value * scale, smaller.value * scale, high, low)
   }
 }
 
@@ -306,7 +295,6 @@ proof fn rung_in_units(mantissa: Mantissa, decade: Int, exponent: Int, unit: Int
     == mantissa * rung_places[decade] * Int(10).power(exponent - unit)
 
   in_smaller_units(mantissa, exponent + 11 + decade, exponent, unit)
-  prove Int(10).power(11 + decade) == rung_places[decade] by { cases decade }
 }
 
 // A member of a lower decade is less than one of a higher.
@@ -335,8 +323,4 @@ proof fn pair_wins_when_scaled(
 ) {
   require scale >= 1, pair_wins(target, larger, smaller, first, second)
   claim pair_wins(target * scale, larger * scale, smaller * scale, first * scale, second * scale)
-
-  if go_together(first, second) {
-    wins_when_scaled(target, larger + smaller, first + second, scale)
-  }
 }
