@@ -1,17 +1,18 @@
 # Notes
 
 ## Open questions
-- **Should the new reasons for a refusal be cases of `Reason`?** They're taken not to be, since a program that matches on every `Reason` would stop building. A call with an accuracy fails with `AccuracyRefused`, whose reason is a new one or holds an ordinary `Reason`.
-- **How do the rows as data tell a pair's parts apart?** By the place's `field`, which is `c1 1/2` or `c1 2/2`, as in the table. A new field in `Place` or `Line` would stop a program that takes one apart from building.
+- **What happens to a part whose value isn't in the series that it's moved to?** The ticket moves every coarser part and keeps its value, but a finer series needn't have that value. E96 has no 4.7 kΩ, and shares only 1.0, 1.1, 1.3, 1.5, 2.0 and 7.5 with E24. Such a row couldn't be bought, which rule 1 forbids. So that part stays in the series that it has, and the others still move. Each part of a pair is decided by itself, so a pair can end up in two series.
 
 ## Rules that must always hold
-1. Every value on my sheet can be bought: it belongs to the series that its field names. That goes for both parts of a pair.
-2. When I get one part, no member of that series, in any decade, is closer to my ideal value. In a tie I get the lower one.
+1. Every value on my sheet can be bought: it belongs to the series that its field names, and to the one that it's listed under if it has been moved. That goes for both parts of a pair.
+2. When I get one part, no member of its field's series, in any decade, is closer to my ideal value. In a tie I get the lower one.
 3. A value that snaps out of its declared range never reaches the sheet, and I'm told its stage and field. A pair's value is its sum.
 4. Each quantity is the number of that part that I have to solder, and no part is listed twice.
 5. No resistor or capacitor in my record is silently left out.
 6. Every field of a stage that's added with an accuracy is within it. It has its nearest member if that's within the accuracy, and otherwise its nearest pair.
 7. The stage that I get back has exactly the values that the sheet orders for it.
+8. Moving never changes the value at any place, and never loses or adds a part.
+9. The sheet that I started a move from is unchanged.
 
 ## Other rules
 - "Closer" is the plain difference, and not a ratio. So 1.049 kΩ snaps to 1 kΩ in E24.
@@ -36,13 +37,17 @@
 - A control character in a name prints as U+FFFD in the table and in a pair's line, so that it can't break a row.
 - A value is within an accuracy if it differs from the ideal by no more than that percentage of the ideal. That's exact, on the decimals that the ideal and the accuracy print as.
 - An accuracy may be zero. A negative, infinite or NaN one gets a single refusal, at the stage as a whole, even if the stage has no components.
+- A call with an accuracy fails with `AccuracyRefused`, whose reason is one of its own or holds an ordinary `Reason`. `Reason` gets no new cases, since a program that matches on all of them would stop building.
 - A pair is two members of the field's series, from any decades. They may be equal, and the smaller is at least a hundredth of the larger.
 - The nearest pair has the sum that's closest to the ideal. A tie goes to the lower sum, and then to the most nearly equal parts.
 - A field whose nearest pair misses the accuracy is refused for that alone, with its nearest member, that pair and the accuracy.
 - Ranges and conditions are tested on a pair's sum, as if it were written out, and not on its parts. They never steer the choice. Such a refusal names both parts.
 - A pair is one component, for the limits of 8 and 100 above.
-- A pair's larger part is listed as `c1 1/2`, and its smaller as `c1 2/2`. If the component is the whole stage, they're just `1/2` and `2/2`.
+- A pair's larger part is listed as `c1 1/2`, and its smaller as `c1 2/2`. If the component is the whole stage, they're just `1/2` and `2/2`. The rows as data have the same labels in the place's `field`, since a new field in `Place` or `Line` would stop a program that takes one apart from building.
 - If there are pairs, the table is followed by a blank line and a line for each, in the order that they were added.
 - A stage as built has each component's part or sum, and its other data as it was. A stage that would be refused gives the same refusals instead.
 - Asking for a stage as built stops the build if its type has a skipped field, at any depth. Adding it still works.
 - A part or a sum that's beyond a float's range, such as 1.8e308, comes back as an infinity, and ranges are tested on that.
+- Moving takes the parts of one kind up to a named series, from the coarser ones only, and snaps nothing again. Lines that become the same part are one line, with its places in the order that they were added.
+- A moved pair keeps its labels, and its line below the table.
+- A move only covers what's on the sheet at the time. A stage that's added later gets the series that its fields name.
