@@ -31,6 +31,16 @@ pub fn Part.nearest(kind: Kind, series: Series, ideal: F64) -> Part? {
   Part { kind, series, value: snap(try Ideal.from_float(ideal), series) }
 }
 
+// The same value from `series`, if this is of that kind and from a coarser one. A finer series may
+// lack the value, as E96 lacks 4.7 kΩ. That couldn't be bought, so the part then stays as it is.
+internal fn Part.moved_up(self, kind: Kind, series: Series) -> Part {
+  if @kind == kind and Int(@series) < Int(series) and series.mantissas.has(@value.mantissa) {
+    Part { ..self, series }
+  } else {
+    self
+  }
+}
+
 // The value in ohms or farads. It's the same float as the value written out, such as 4.7e-9.
 pub fn Part.to_float(self) -> F64 { F64.from_decimal(@value.mantissa, @value.exponent) }
 

@@ -73,3 +73,28 @@ test "a pair's value is its sum as written out, whatever its parts' floats add u
     }
   }
 }
+
+fn moved_resistor(ohms: F64, own: Series, kind: Kind, named: Series) -> Text {
+  resistor = Part.nearest(:resistor, own, ohms) else panic("it's positive")
+  "{resistor.moved_up(kind, named)}"
+}
+
+test "a part only moves up, and only with its kind" {
+  expect moved_resistor(10e3, :e24, :resistor, :e96) == "10 kΩ E96"
+  expect moved_resistor(10e3, :e96, :resistor, :e96) == "10 kΩ E96"
+  expect moved_resistor(10e3, :e192, :resistor, :e96) == "10 kΩ E192"
+  expect moved_resistor(10e3, :e24, :capacitor, :e96) == "10 kΩ E24"
+}
+
+test "a part stays if the finer series lacks its value" {
+  expect moved_resistor(4_700.0, :e24, :resistor, :e96) == "4.7 kΩ E24"
+  expect moved_resistor(4_700.0, :e24, :resistor, :e192) == "4.7 kΩ E192"
+}
+
+test "E24 shares six values with E96" {
+  moved = Series.e24.mantissas.filter(mantissa => {
+    moved_resistor(F64(mantissa), :e24, :resistor, :e96).ends_with("E96")
+  })
+
+  expect moved == [100, 110, 130, 150, 200, 750]
+}
