@@ -10,6 +10,7 @@ import type_parts { Array, Each, Optional }
 import unicode
 import ./accuracy { Accuracy }
 import ./choice { Choice, Selection, is_near, select }
+import ./move { parts_moved_up }
 import ./part
 import ./paths { collection_path, is_within, mentions, part_path, paths_read, shared_path }
 import ./refusal
@@ -32,12 +33,17 @@ pub type Refused = refusal.Refused
 pub type Series = series.Series
 pub type Standard = snap.Standard
 
-pub type Sheet { internal readonly fields: List<Field> }
+pub type Sheet {
+  internal readonly fields: List<Field>,
+  // The pairs that were here at a move, for their lines below the table. Their parts are in
+  // `fields` one by one, since they may now be from two series, and a Pair's never are.
+  internal readonly split_pairs: List<Field>,
+}
 
 pub fn Sheet.new() -> Sheet {
   claim result.fields.is_empty()
 
-  Sheet { fields: [] }
+  Sheet { fields: [], split_pairs: [] }
 }
 
 // Snaps every component of a stage and adds them all, or else fails and adds none.
@@ -85,6 +91,15 @@ fn Sheet.add_survey(edit self, take survey: Survey, is_accepted: Bool) fails Acc
   @fields.append(survey.fields)
 }
 
+// Returns a copy in which the parts of this kind from a coarser series are listed under `series`.
+// They keep their values, so one whose value `series` lacks stays as it is.
+pub fn Sheet.moved_up(self, kind: Kind, series: Series) -> Sheet {
+  Sheet {
+    fields: parts_moved_up(@fields, kind, series),
+    split_pairs: @split_pairs + @fields.filter(field => field.choice is :pair(_)),
+  }
+}
+
 // Returns a line for each part, with resistors before capacitors, each by rising value.
 pub fn Sheet.lines(self) -> List<Line> {
   claim is_tally_of(result, soldered(@fields))
@@ -107,7 +122,8 @@ pub Sheet is Shown {
     }
 
     var text = unicode.format_table(rows, [:right, :left, :right])
-    pairs = @fields.filter_map(pair_row)
+    var pairs = @split_pairs.filter_map(pair_row)
+    pairs.append(@fields.filter_map(pair_row))
 
     // As a table of one column, these get the same protection from control characters.
     if not pairs.is_empty() { text.add("\n{unicode.format_table(pairs, [])}") }

@@ -15,7 +15,7 @@ Place is Shown {
 }
 
 // The place of one part of the pair that's here.
-fn Place.of_half(self, half: Str) -> Place {
+internal fn Place.of_half(self, half: Str) -> Place {
   Place { stage: @stage, field: if @field == "" { half } else { "{@field} {half}" } }
 }
 
