@@ -75,6 +75,34 @@ These calls fail with `AccuracyRefused`, whose `refusals` each have a `place` an
 | `:invalid_accuracy(percent)` | The accuracy is negative, infinite or NaN. |
 | `:ordinary(reason)` | Anything that `add` refuses too, such as one part that's out of range. |
 
+### Ordering from a finer series
+When teams pick different series, one value can be on two lines. `moved_up` returns a copy of the sheet with its resistors, or its capacitors, moved up to a series that you name. Lines that become the same part are merged.
+
+```stet
+import local/partsheet { E12, E24, E96, Farads, Ohms, Sheet }
+
+data Input { r: Ohms<E24>, load: Ohms<E24>, c: Farads<E12> }
+data Divider { r1: Ohms<E96>, r2: Ohms<E96> }
+
+fn main() {
+  var sheet = Sheet.new()
+  sheet.add("input", Input { r: 10e3, load: 4.7e3, c: 10e-9 })
+  sheet.add("first", Divider { r1: 10e3, r2: 10e3 })
+  Console.print("{sheet.moved_up(:resistor, :e96)}")
+}
+```
+```text
+Qty  Part        Value  Series  Stages
+  1  resistor   4.7 kΩ  E24     input (load)
+  3  resistor    10 kΩ  E96     input (r), first (r1, r2)
+  1  capacitor   10 nF  E12     input (c)
+```
+From coarse to fine, the series are E3, E6, E12, E24, E48, E96 and E192. Only parts from a coarser series move. They keep their values, and nothing is snapped again.
+
+**A part stays in its own series if the finer one lacks its value.** That's why 4.7 kΩ is still from E24 above: E96 has 4.64 kΩ and 4.75 kΩ, but no 4.7 kΩ to buy. Each part of a pair moves or stays by itself, and keeps its label. The pair's line reads as before.
+
+The copy is an ordinary sheet, so you can move it again. A stage that you add to it gets the series that its own fields name.
+
 ### Describing a stage
 - **A component** is a field whose unit is `Ohms<S>` or `Farads<S>`, where S is E3, E6, E12, E24, E48, E96 or E192. A plain `F64` isn't one, and is passed over like the stage's other data. So is a column of a `table`.
 - **Its range** is a `where`, on its type, on the field, on its record or on a record further out, as in `where input.r <= 5e3`. The ideal value has to meet that too, so `Resistor(x)` panics if x is outside it. For a computed value that may be, use `Resistor.of(x)`, which returns none. Write a range's ends out, as in `2.2e-9`, since `2.2 * 1e-9` is a slightly larger float and rules out 2.2 nF.
@@ -89,6 +117,7 @@ These calls fail with `AccuracyRefused`, whose `refusals` each have a `place` an
 | `sheet.add(name, stage)` | Adds all of a stage's components. Or it adds none, and fails with `Refused`, whose `refusals` each have a `place` and a `reason`. |
 | `sheet.add_within(name, stage, percent)` | Does the same, with each component within that accuracy. It fails with `AccuracyRefused`. |
 | `as_built(name, stage)`, `as_built_within(name, stage, percent)` | Return the same record, with each component holding its part's value or its pair's sum. They fail as adding it would, and the name is for the refusals. |
+| `sheet.moved_up(:resistor, :e96)` | Returns a copy, with that kind of part moved up to that series wherever it has the part's value. The other kind is `:capacitor`. |
 | `"{sheet}"` | Renders the table, and a line for each pair. |
 | `sheet.lines()` | Returns its rows as data, each with a `part`, its `places` and a `quantity()`. A part has `kind`, `series`, `to_float()` and `value_text()`. For a pair's parts, a place's `field` is `c1 1/2` or `c1 2/2`. |
 | `Part.nearest(:resistor, :e96, ohms)` | Snaps one value, with no range. |
