@@ -124,7 +124,7 @@ The copy is an ordinary sheet, so you can move it again. A stage that you add to
 | `Pair.nearest(:resistor, :e96, ohms)` | Finds the nearest pair, which has `larger`, `smaller`, `to_float()` and `value_text()`. |
 
 ## What's proved
-- Every part's value belongs to its series, as series.stet lists them.
+- Every part's value belongs to its series, as series.stet lists them. That includes a part that has been moved.
 - Snapping a positive value gives a part of the kind and series that were asked for. No member of that series, in any decade, is closer, and a tie goes to the lower one. The value is the decimal that the standard library gives for the float.
 - `Pair.nearest` gives two parts of that kind and series, with the smaller at least a hundredth of the larger. No such pair, from any decades, has a closer sum. A tie goes to the lower sum, and then to the more nearly equal pair.
 - Whether a part or a pair is within an accuracy is decided exactly, on the decimals that the standard library gives for the ideal and the percentage.
@@ -133,6 +133,8 @@ The copy is an ordinary sheet, so you can move it again. A stage that you add to
 - The same goes for `sheet.add_within`, where a component has its nearest part if that's within the accuracy, and otherwise its nearest pair. It succeeds exactly when the accuracy is finite and not negative, every component is then within it, and their `to_float()` values meet every `where`.
 - `as_built` and `as_built_within` succeed exactly when adding the stage would. Each component then holds the `to_float()` of the part or pair that adding it orders, and the other data is unchanged. Otherwise they fail with at least one refusal.
 - Of the fields on a sheet, each one's part, and each part of its pair, is on exactly one line. A line's quantity is the number of times that part is used, and its places are just those uses.
+- `moved_up` gives a sheet with the same parts to solder, in the same order, each with the place, kind and value that it had. A part is from the named series if it's of that kind, was from a coarser one, and has a value that the named one has. Every other part keeps its series.
+- On the sheet that it returns, a value of that kind that's ordered from the named series isn't also ordered from a coarser one.
 
 **Where the proofs stop.** The ones about adding a stage and getting it back are proved for the stage types in proved.stet and the demo. Between them those have every shape and every series, and a range in each place where one can be written, but no skipped field, and no range that's a `claim`. Your own types go through the same code, and aren't proved separately. The proofs are about calls that return, so they don't rule out a panic, such as one in a condition of yours.
 
@@ -143,7 +145,8 @@ The copy is an ordinary sheet, so you can move it again. A stage that you add to
 - Which reason a refusal gives, what it holds, and that a stage as built has the same refusals as adding it.
 - That `to_float()` is the part's value or the pair's sum, and that the tables follow the IEC 60063 formula and its known exceptions.
 - The order of the lines, the labels `1/2` and `2/2`, and the text of the table and the pairs' lines.
+- That a move keeps the pairs' lines. The sheet that you moved is unchanged because `moved_up` only reads it, which the compiler enforces.
 - That a record which can't be read stops your build, as does a condition that could read a skipped field, or asking for a stage with one as built.
-- That very long stages stay fast, as do ten thousand paired fields.
+- That very long stages stay fast, as do ten thousand paired fields, and moving a very long sheet.
 
-Whole sheets and their refusals are also compared with plain models, on resistors and capacitors in nested stages, with and without an accuracy.
+Whole sheets and their refusals are also compared with plain models, on resistors and capacitors in nested stages, with and without an accuracy. So are sheets that are added to and moved in any order.

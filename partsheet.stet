@@ -10,7 +10,7 @@ import type_parts { Array, Each, Optional }
 import unicode
 import ./accuracy { Accuracy }
 import ./choice { Choice, Selection, is_near, select }
-import ./move { parts_moved_up }
+import ./move { is_move_of, parts_moved_up }
 import ./part
 import ./paths { collection_path, is_within, mentions, part_path, paths_read, shared_path }
 import ./refusal
@@ -41,7 +41,7 @@ pub type Sheet {
 }
 
 pub fn Sheet.new() -> Sheet {
-  claim result.fields.is_empty()
+  claim result.fields.is_empty() and result.split_pairs.is_empty()
 
   Sheet { fields: [], split_pairs: [] }
 }
@@ -54,6 +54,7 @@ pub fn Sheet.add(edit self, name: Str, stage: any Stage) fails Refused {
 
   claim if fails Refused(refused) { not refused.refusals.is_empty() and @fields == old @fields }
   claim succeeds == (stage.as_built(none) is not none)
+  claim @split_pairs == old @split_pairs
 
   var survey = Survey { stage: name }
   is_accepted = stage.snapped("", edit survey) is not none
@@ -75,6 +76,7 @@ pub fn Sheet.add_within(edit self, name: Str, stage: any Stage, percent: F64)
   }
 
   claim succeeds == (wanted is not none and stage.as_built(wanted) is not none)
+  claim @split_pairs == old @split_pairs
 
   var survey = Survey.within(name, percent)
   is_accepted = stage.snapped("", edit survey) is not none
@@ -94,9 +96,11 @@ fn Sheet.add_survey(edit self, take survey: Survey, is_accepted: Bool) fails Acc
 // Returns a copy in which the parts of this kind from a coarser series are listed under `series`.
 // They keep their values, so one whose value `series` lacks stays as it is.
 pub fn Sheet.moved_up(self, kind: Kind, series: Series) -> Sheet {
+  claim is_move_of(soldered(result.fields), soldered(@fields), kind, series)
+
   Sheet {
     fields: parts_moved_up(@fields, kind, series),
-    split_pairs: @split_pairs + @fields.filter(field => field.choice is :pair(_)),
+    split_pairs: copy @split_pairs + @fields.filter(field => field.choice is :pair(_)),
   }
 }
 

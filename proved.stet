@@ -3,8 +3,8 @@
 import ./accuracy { Accuracy }
 import ./choice { is_near }
 import ./partsheet {
-  AccuracyRefused, Kind, Pair, as_built, as_built_within, E3, E6, E12, E24, E48, E96, E192, Farads,
-  Ohms, Part, Refused, Series, Sheet, Stage, listed,
+  AccuracyRefused, Kind, Line, Pair, as_built, as_built_within, E3, E6, E12, E24, E48, E96, E192,
+  Farads, Ohms, Part, Refused, Series, Sheet, Stage, listed,
 }
 import ./tally { Field }
 
@@ -146,6 +146,23 @@ pub fn sheet_of_each(stage: OneOfEach) -> Sheet fails Refused {
   var sheet = Sheet.new()
   sheet.add("s", stage)
   sheet
+}
+
+// What a buyer relies on after a move, said of the rows and without the move's own definitions.
+pub fn moved_lines(sheet: Sheet, kind: Kind, series: Series) -> List<Line> {
+  // No row is a second reel of a value that's ordered from the named series, unless it's finer.
+  claim every line in result {
+    every other in result {
+      if line.part.kind == kind
+          and line.part.series == series
+          and other.part.kind == kind
+          and other.part.value == line.part.value {
+        other.part.series.mantissas.size >= series.mantissas.size
+      }
+    }
+  }
+
+  sheet.moved_up(kind, series).lines()
 }
 
 spec fn is_field(field: Field, stage: Str, path: Str, part: Part?) -> Bool {

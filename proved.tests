@@ -39,3 +39,8 @@ test "an amplifier comes back with what was ordered" {
 }
 
 expect sheet_of_each((611, 611, 611, 611, 611, 611, 611)).lines().size == 7
+
+test "a move leaves one reel of a value that every series has" {
+  sheet = sheet_of_each((100, 100, 100, 100, 100, 100, 100))
+  expect moved_lines(sheet, :resistor, :e192).map(line => line.quantity()) == [7]
+}
