@@ -124,29 +124,38 @@ The copy is an ordinary sheet, so you can move it again. A stage that you add to
 | `Pair.nearest(:resistor, :e96, ohms)` | Finds the nearest pair, which has `larger`, `smaller`, `to_float()` and `value_text()`. |
 
 ## What's proved
+An ideal value or a percentage counts as the decimal that the standard library prints for it, so 1.05e-9 is an exact tie in E24.
+
+**Choosing parts**
 - Every part's value belongs to its series, as series.stet lists them. That includes a part that has been moved.
-- Snapping a positive value gives a part of the kind and series that were asked for. No member of that series, in any decade, is closer, and a tie goes to the lower one. The value is the decimal that the standard library gives for the float.
+- A positive, finite value snaps to a part of the kind and series that you asked for. No member of that series, in any decade, is closer, and a tie goes to the lower one.
 - `Pair.nearest` gives two parts of that kind and series, with the smaller at least a hundredth of the larger. No such pair, from any decades, has a closer sum. A tie goes to the lower sum, and then to the more nearly equal pair.
-- Whether a part or a pair is within an accuracy is decided exactly, on the decimals that the standard library gives for the ideal and the percentage.
-- When `sheet.add` succeeds, it has added one field for each component of the stage, and nothing else. Each is at its component's place, with the nearest part of that one's kind and series.
-- `sheet.add` succeeds exactly when every component has a nearest part, and those parts' `to_float()` values meet every `where` of the stage's types. Otherwise it fails with at least one refusal, and the sheet is unchanged.
-- The same goes for `sheet.add_within`, where a component has its nearest part if that's within the accuracy, and otherwise its nearest pair. It succeeds exactly when the accuracy is finite and not negative, every component is then within it, and their `to_float()` values meet every `where`.
-- `as_built` and `as_built_within` succeed exactly when adding the stage would. Each component then holds the `to_float()` of the part or pair that adding it orders, and the other data is unchanged. Otherwise they fail with at least one refusal.
-- Of the fields on a sheet, each one's part, and each part of its pair, is on exactly one line. A line's quantity is the number of times that part is used, and its places are just those uses.
-- `moved_up` gives a sheet with the same parts to solder, in the same order, each with the place, kind and value that it had. A part is from the named series if it's of that kind, was from a coarser one, and has a value that the named one has. Every other part keeps its series.
-- On the sheet that it returns, a value of that kind that's ordered from the named series isn't also ordered from a coarser one.
+- Whether a part or a pair is within an accuracy is decided exactly, with no rounding.
 
-**Where the proofs stop.** The ones about adding a stage and getting it back are proved for the stage types in proved.stet and the demo. Between them those have every shape and every series, and a range in each place where one can be written, but no skipped field, and no range that's a `claim`. Your own types go through the same code, and aren't proved separately. The proofs are about calls that return, so they don't rule out a panic, such as one in a condition of yours.
+**Adding a stage, and getting it back**
+- `add` accepts a stage exactly when every component is positive and finite, and the snapped values meet every `where` of the stage's types. It then orders the nearest part for each component, at that component's place, and nothing else.
+- `add_within` does the same, but orders the nearest pair where the nearest part misses the accuracy. It also refuses the stage if that pair misses it too, or if the accuracy is negative, infinite or NaN.
+- A refused stage gets at least one refusal, and leaves the sheet unchanged.
+- `as_built` and `as_built_within` accept exactly the stages that adding would. Each component comes back with the value of what adding would order, and the other data is unchanged.
 
-**Checked on every call, for any type:** each value is built again from its snapped parts, and has to meet its own `where`, and the claims that Stet can run, before the stage can reach the sheet. If one were ever turned down with no refusal, `add` would panic and add nothing.
+**Counting and moving**
+- In `sheet.lines()`, every part that's used is on exactly one line, including both parts of a pair. A line's quantity is the number of times that its part is used, and it has one place for each use.
+- `moved_up` loses no part and adds none, and each keeps its place, kind and value. A part of the named kind moves if it's from a coarser series and the named series has its value. Every other part keeps its series.
+- After a move, no value of that kind is ordered from both the named series and a coarser one.
+
+**Where the proofs stop.** The rules on adding a stage and getting it back are proved for the sample stages in proved.stet and the demo. Your own types go through the same code, and aren't proved separately. The samples use every series and every way of nesting, with ranges on a type, a field, a record and an outer record. None has a skipped field, or a range that's a `claim`. No proof rules out a panic, such as one in a condition of yours.
+
+**Checked on every call, for any type:** before a stage reaches the sheet, its snapped values have to meet every `where`, and the claims that Stet can run. That check sees a skipped field's default, and not its value, so don't keep a limit in a skipped field. Doing so is meant to stop your build, but REVIEWS.md has a case where it doesn't, and an out-of-range part is ordered.
 
 **Only tested:**
-- Which place and condition a range's refusal names, that every field at fault gets one, and that the others don't. NOTES.md has the exceptions.
-- Which reason a refusal gives, what it holds, and that a stage as built has the same refusals as adding it.
-- That `to_float()` is the part's value or the pair's sum, and that the tables follow the IEC 60063 formula and its known exceptions.
-- The order of the lines, the labels `1/2` and `2/2`, and the text of the table and the pairs' lines.
-- That a move keeps the pairs' lines. The sheet that you moved is unchanged because `moved_up` only reads it, which the compiler enforces.
-- That a record which can't be read stops your build, as does a condition that could read a skipped field, or asking for a stage with one as built.
+- That the float which a range is tested on, or which comes back in a stage as built or from `to_float()`, is the part's value or the pair's sum.
+- That the tables of series follow the IEC 60063 formula and its known exceptions.
+- What a refusal says: its place, its reason and its condition. That includes naming every field that's at fault and no other, and giving the same refusals for a stage as built. NOTES.md has the exceptions, and REVIEWS.md has three cases that name the wrong place.
+- The places that a pair's two parts are listed under, such as `first (c1 1/2)`.
+- The order of the lines, and all that's printed: the table with its quantities, and the pairs' lines, before and after a move.
+- That your build stops for a record that can't be read, for a condition that could read a skipped field, or for asking for a stage with a skipped field as built.
 - That very long stages stay fast, as do ten thousand paired fields, and moving a very long sheet.
+
+The sheet that you moved is unchanged because `moved_up` only reads it, which the compiler enforces.
 
 Whole sheets and their refusals are also compared with plain models, on resistors and capacitors in nested stages, with and without an accuracy. So are sheets that are added to and moved in any order.
