@@ -61,6 +61,17 @@ expect_refused 'type Hiding { r: Resistor, limit: F64 = 1e6 } where F64(r) <= li
 Hiding is partsheet.Stage { may read, build; skip limit }' 'Hiding { r: 4_950, limit: 5_000 }' \
   'could read the skipped field `Hiding.limit`'
 
+# The same goes for a limit inside a distinct type, whose own `value` isn't the field of that name.
+for condition in 'out.value.fits()' 'F64(out.value.value) <= out.value.limit'; do
+  expect_refused "type Trim { value: Resistor, limit: F64 = 1e6 }
+Trim is partsheet.Stage { may read, build; skip limit }
+fn Trim.fits(self) -> Bool { F64(@value) <= @limit }
+type Output = distinct Trim
+data Hiding { out: Output } where $condition" \
+    'Hiding { out: Output(Trim { value: 4_950, limit: 5_000 }) }' \
+    'could read the skipped field `Trim.limit`'
+done
+
 # Stet doesn't run a claim that calls a plain method on self, so the package can't test a range
 # that's written that way. It's the importer's own proof that has to turn it down.
 cat > src/main.stet <<'END'
