@@ -24,6 +24,7 @@ data Chain { next: Box<Chain>?, a: Limited }
 type Choice = neither | again(Box<Choice>) | one(Limited)
 type Other = distinct Limited
 type Narrow = Limited where it.r > 0
+type Flat<T> = distinct T
 
 fn Limited.fits(self) -> Bool { F64(@r) <= @limit }
 fn inspect<T>(_value: T) -> Bool { true }
@@ -88,6 +89,29 @@ add_case 'data Case { x: Limited where it.fits() }'
 add_case 'data Case { x: Limited? } where (x?.limit else 0.0) > 0.0'
 add_case 'data Case { x: List<Limited> } where x.all(item => item.fits())'
 add_case 'data Case { x: Choice } where not (x is :one(item) and item.limit > 0.0)'
+
+# What the fields are called makes no difference, even if a name also means something else in a
+# condition. Each record has a harmless field that a misread name would lead to.
+for name in value size it self; do
+  named="Named_$name"
+  cat >> src/main.stet <<END
+type $named { $name: Ohms<E24>, limit: F64 = 1e6 }
+$named is Stage { may read, build; skip limit }
+END
+  while IFS='|' read -r shape inside; do
+    add_cases "$shape" "$inside.limit > 0.0"
+    add_cases "$shape" "inspect($inside)"
+  done <<END
+$named|X
+Flat<$named>|X.value
+Flat<Flat<$named>>|X.value.value
+Flat<List<$named>>|X.value[0]
+List<Flat<$named>>|X[0].value
+Flat<Box<$named>>|X.value
+END
+  add_case "data Case { x: Flat<$named>? } where (x?.value.limit else 0.0) > 0.0"
+  [ $name = self ] || add_case "data Case { $name: Limited, limit: F64 } where $name.limit > 0.0"
+done
 
 printf 'fn main() {\n  var sheet = Sheet.new()\n%s\n}\n' "$(cat calls)" >> src/main.stet
 

@@ -68,3 +68,21 @@ fn is_anything<T>(_value: T) -> Bool { true }
 test "the search for a skipped field ends in a type that holds itself" {
   expect outcome(List<Recursive>()).is_empty()
 }
+
+type Trim { value: Ohms<E24>, limit: F64 = 1e6 }
+type Output = distinct Trim
+
+Trim is Stage {
+  may read, build
+  skip limit
+}
+
+data Trimmed { plain: Trim, narrow: Trim where it.value <= 5_000, out: Output }
+  where plain.value <= 5_000, narrow.value >= 100, out.value.value <= 5_000
+
+test "a range may be on a field named `value`, beside a skipped one" {
+  trim = Trim { value: 4_950, limit: 5_000 }
+  refusals = outcome(Trimmed { plain: trim, narrow: trim, out: Output(trim) })
+  expect refusals.map(refusal => refusal.cut(':').0).sorted()
+    == ["s.narrow.value", "s.out.value", "s.plain.value"]
+}
