@@ -1,12 +1,12 @@
 # Notes
 
 ## Open questions
-- **What happens to a part whose value isn't in the series that it's moved to?** The ticket moves every coarser part and keeps its value, but a finer series needn't have that value. E96 has no 4.7 kΩ, and shares only 1.0, 1.1, 1.3, 1.5, 2.0 and 7.5 with E24. Such a row couldn't be bought, which rule 1 forbids. So that part stays in the series that it has, and the others still move. Each part of a pair is decided by itself, so a pair can end up in two series.
+None.
 
 ## Rules that must always hold
 1. Every value on my sheet can be bought: it belongs to the series that its field names, and to the one that it's listed under if it has been moved. That goes for both parts of a pair.
 2. When I get one part, no member of its field's series, in any decade, is closer to my ideal value. In a tie I get the lower one.
-3. A value that snaps out of its declared range never reaches the sheet, and I'm told its stage and field. A pair's value is its sum.
+3. A value that snaps out of its declared range never reaches the sheet, whatever my fields are called, and I'm told its stage and field. A pair's value is its sum.
 4. Each quantity is the number of that part that I have to solder, and no part is listed twice.
 5. No resistor or capacitor in my record is silently left out.
 6. Every field of a stage that's added with an accuracy is within it. It has its nearest member if that's within the accuracy, and otherwise its nearest pair.
@@ -49,5 +49,6 @@
 - Asking for a stage as built stops the build if its type has a skipped field, at any depth. Adding it still works.
 - A part or a sum that's beyond a float's range, such as 1.8e308, comes back as an infinity, and ranges are tested on that.
 - Moving takes the parts of one kind up to a named series, from the coarser ones only, and snaps nothing again. Lines that become the same part are one line, with its places in the order that they were added.
+- A part whose value the finer series lacks stays in its own series, and the others still move. Each part of a pair is decided by itself, so a pair can end up in two series.
 - A moved pair keeps its labels, and its line below the table.
 - A move only covers what's on the sheet at the time. A stage that's added later gets the series that its fields name.

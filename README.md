@@ -145,7 +145,7 @@ An ideal value or a percentage counts as the decimal that the standard library p
 
 **Where the proofs stop.** The rules on adding a stage and getting it back are proved for the sample stages in proved.stet and the demo. Your own types go through the same code, and aren't proved separately. The samples use every series and every way of nesting, with ranges on a type, a field, a record and an outer record. None has a skipped field, or a range that's a `claim`. No proof rules out a panic, such as one in a condition of yours.
 
-**Checked on every call, for any type:** before a stage reaches the sheet, its snapped values have to meet every `where`, and the claims that Stet can run. That check sees a skipped field's default, and not its value, so don't keep a limit in a skipped field. Doing so is meant to stop your build, but REVIEWS.md has a case where it doesn't, and an out-of-range part is ordered.
+**Checked on every call, for any type:** before a stage reaches the sheet, its snapped values have to meet every `where`, and the claims that Stet can run. That check sees a skipped field's default, and not its value, which is why a condition that could read one stops your build.
 
 **Only tested:**
 - That the float which a range is tested on, or which comes back in a stage as built or from `to_float()`, is the part's value or the pair's sum.

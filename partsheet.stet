@@ -12,7 +12,7 @@ import ./accuracy { Accuracy }
 import ./choice { Choice, Selection, is_near, select }
 import ./move { is_move_of, parts_moved_up }
 import ./part
-import ./paths { collection_path, is_within, mentions, part_path, paths_read, shared_path }
+import ./paths { collection_path, is_within, part_path, parts_named, paths_read, shared_path }
 import ./refusal
 import ./series
 import ./snap

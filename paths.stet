@@ -50,12 +50,22 @@ pub fn paths_read(condition: Str, path: Str, components: [Str]) -> List<Text> {
   found
 }
 
+// The steps to each part that a condition names, from the value that it's on. It can only get at
+// one through `self`, `it` or one of that value's `fields`, which may itself be called `it`.
+pub fn parts_named(condition: Str, fields: [Str]) -> List<List<Text>> {
+  mentions(condition).filter_map(mention => {
+    name = mention[0][1..]
+    if name != "self" and fields.has(name) { return copy mention }
+    if name is "self" | "it" { copy mention[1..] } else { none }
+  })
+}
+
 const word_bytes = ascii_set_where(byte => byte.is_letter() or byte.is_digit() or byte == '_')
 const digits = ascii_set_where(byte => byte.is_digit())
 
 // Splits out each name in a condition, with the fields and literal indexes that follow it. So
 // `a.taps[0].abs() < b` has [".a", ".taps", "[0]"] and [".b"].
-pub fn mentions(condition: Str) -> List<List<Text>> {
+fn mentions(condition: Str) -> List<List<Text>> {
   source = condition.replace("@", "self.").replace("?.", ".")
   var found = List<List<Text>>(), at = 0
 

@@ -6,17 +6,13 @@
 // come back changed.
 part of partsheet
 
-// Returns the rules of the type T, or refuses the type. A rule can only get at a part through `it`,
-// `self` or one of the `fields`.
+// Returns the rules of the type T, which has these fields, or refuses the type.
 fn testable_rules<T: Stage>(rules: [type_parts.Rule], fields: [Str]) -> [type_parts.Rule]
     fails type_parts.Refused {
   for rule in rules {
-    for mention in mentions(rule.source) {
-      is_whole = mention[0] is ".it" | ".self"
-      if not is_whole and not fields.has(mention[0][1..]) { continue }
-
+    for steps in parts_named(rule.source, fields) {
       var seen = Set<Text>()
-      if T.skipped_field(mention[if is_whole { 1 } else { 0 }..], edit seen) is some(field) {
+      if T.skipped_field(steps, edit seen) is some(field) {
         fail type_parts.Refused {
           message: "The condition `{rule.source}` could read the skipped field `{field}`, so it "
             + "can't be tested on the snapped values. Have it name only fields that are read, or "
@@ -40,6 +36,12 @@ fn field_names<R: record of Stage>() -> List<Str> {
 fn item_steps(steps: [Text]) -> [Text]? {
   step = steps.first() else return steps
   if step == ".size" { none } else if step.starts_with("[") { steps[1..] } else { steps[..0] }
+}
+
+// The steps that are left inside a wrapper that has these rules. A distinct type, a Box and a
+// Frozen have none, and call what they hold `value`. On a refined type, that's the name of a field.
+fn inner_steps(steps: [Text], rules: [type_parts.Rule]) -> [Text] {
+  if rules.is_empty() and steps.first() is some(".value") { steps[1..] } else { steps }
 }
 
 // Naming this stops the build if a T could hold a skipped field.

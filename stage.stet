@@ -425,7 +425,10 @@ every wrapper of Stage is Stage {
 
   fn skipped_field(steps: [Text], edit seen: Set<Text>) -> Text? {
     if not seen.add(Self.facts.full_name + steps.join("")) { return none }
-    for _<F> in Self { return F.skipped_field(steps, edit seen) }
+    for _<F> in Self {
+      return F.skipped_field(inner_steps(steps, Self.facts.rules), edit seen)
+    }
+
     none
   }
 
