@@ -1,6 +1,6 @@
 // A refusal names the right place, whatever a stage's fields and keys are called.
 import partsheet { E24, Ohms }
-import ./helpers { outcome, refusals }
+import ./helpers { outcome, refusals, refused_places }
 
 type R = Ohms<E24>
 
@@ -13,4 +13,69 @@ test "a distinct type's `value` isn't the field of that name" {
     == ["s.out.shunt: snaps to 5.1 kΩ E24, out of range (out.value.shunt <= 5_000)"]
   expect outcome(Board { out: Output(Trim { value: 4_950, shunt: 1_000 }) })
     == ["1 × 1 kΩ E24: s.out.shunt", "1 × 5.1 kΩ E24: s.out.value"]
+}
+
+// Each of these names also means something else in a condition.
+data Named { value: R, size: R, it: R, self: R }
+data Plain { r: R, spare: R }
+type Flat<T> = distinct T
+
+data Wrapped {
+  it: Named,
+  size: R,
+  narrow: Named where it.value <= 5_000,
+  flat: Flat<Named>,
+  twice: Flat<Flat<Named>>,
+  both: Flat<Named> where it.value.it <= 5_000,
+  row: Flat<List<Flat<Named>>>,
+  trim: Flat<Named>?,
+  boxed: Box<Plain>,
+}
+  where it.size <= 5_000,
+    flat.value.self <= 5_000,
+    flat.value.value <= 5_000,
+    twice.value.value.size <= 5_000,
+    row.value[1].value.it <= 5_000,
+    (trim?.value.size else 1_000) <= 5_000,
+    boxed.value.r <= 5_000
+
+const limited: [Str] = [
+  "s.it.size", "s.narrow.value", "s.flat.value", "s.flat.self", "s.twice.size", "s.both.it",
+  "s.row[1].it", "s.trim.size", "s.boxed.r",
+]
+
+// Snaps over 5 kΩ if its place is one of the high ones.
+fn ideal(place: Str, high: [Str]) -> R {
+  if high.has(place) or not limited.has(place) { 4_950 } else { 1_010 }
+}
+
+fn named(place: Str, high: [Str]) -> Named {
+  Named {
+    value: ideal("{place}.value", high),
+    size: ideal("{place}.size", high),
+    it: ideal("{place}.it", high),
+    self: ideal("{place}.self", high),
+  }
+}
+
+test "just the fields that are out of range are refused, in any wrapper" (is_high: [Bool; 9]) {
+  var high = List<Str>()
+  for at, place in limited {
+    if is_high[at] { high.push(place) }
+  }
+
+  row: List<Flat<Named>> = [Flat(named("s.row[0]", high)), Flat(named("s.row[1]", high))]
+  stage = Wrapped {
+    it: named("s.it", high),
+    size: 4_950,
+    narrow: named("s.narrow", high),
+    flat: Flat(named("s.flat", high)),
+    twice: Flat(Flat(named("s.twice", high))),
+    both: Flat(named("s.both", high)),
+    row: Flat(row),
+    trim: Flat(named("s.trim", high)),
+    boxed: Box.of(Plain { r: ideal("s.boxed.r", high), spare: 4_950 }),
+  }
+
+  expect refused_places(stage).sorted().join(" ") == high.sorted().join(" ")
 }
