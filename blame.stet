@@ -8,7 +8,7 @@ part of partsheet
 // A record or a refined value that couldn't be built from its snapped parts.
 type Inquiry {
   path: Str,
-  rules: [type_parts.Rule],
+  rules: [Rule],
   // The components inside it.
   fields: [Field],
   // The survey that each trial uses in turn.
@@ -136,12 +136,11 @@ fn Inquiry.verdict(
 fn is_chosen(path: Str, chosen: [Text]) -> Bool { chosen.any(outer => is_within(path, outer)) }
 
 fn Inquiry.paths_read(self, at: Int) -> List<Text> {
-  paths_read(@rule(at).source, @path, @fields.map(field => field.place.field[..]))
+  paths_read(@rule(at).reads, @path, @fields.map(field => field.place.field[..]))
 }
 
 fn Inquiry.refusal(self, path: Str, at: Int) -> AccuracyRefusal {
-  rule = @rule(at)
-  condition: Text = rule.message else rule.source
+  condition = @rule(at).text
   reason: AccuracyReason = match @fields.first_where(field => field.place.field == path)?.choice {
     some(:single(part)) => :ordinary(:out_of_range(part, condition))
     some(:pair(pair)) => :pair_out_of_range(pair.value, condition)
@@ -155,6 +154,6 @@ fn Inquiry.last_field_in(self, path: Str) -> Int? {
   @fields.find_last_where(field => is_within(field.place.field, path))
 }
 
-fn Inquiry.rule(self, at: Int) -> type_parts.Rule {
+fn Inquiry.rule(self, at: Int) -> read Rule {
   @rules.get(at) else panic("only a rule that the type has can be unmet")
 }

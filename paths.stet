@@ -30,15 +30,14 @@ pub fn collection_path(inner: Str, outer: Str) -> Str {
 }
 
 // Returns the values that a condition may read, of those that hold any of the `components`. The
-// condition belongs to the value at `path`. It can only get at a part by naming it, so this may
-// return too much, but never too little.
-pub fn paths_read(condition: Str, path: Str, components: [Str]) -> List<Text> {
+// condition belongs to the value at `path`, and `reads` has the steps from there to each part that
+// it names. This may return too much, but never too little.
+pub fn paths_read(reads: [List<Text>], path: Str, components: [Str]) -> List<Text> {
   var found = List<Text>()
-  for mention in mentions(condition) {
-    is_whole = mention[0] is ".it" | ".self"
-    var reached: Text? = if is_whole { copy path } else { none }
+  for steps in reads {
+    var reached: Text? = if steps.is_empty() { copy path } else { none }
     var longer: Text = path
-    for step in mention[if is_whole { 1 } else { 0 }..] {
+    for step in steps {
       longer.add(if longer == "" { step.trim_prefix(".") } else { step })
       if not components.any(component => is_within(component, longer)) { break }
       reached = copy longer

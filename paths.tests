@@ -24,7 +24,8 @@ test collection_path {
 }
 
 fn read_at(path: Str, condition: Str) -> Text {
-  paths_read(condition, path, ["x.a.r", "x.a.r1", "x.b", "x.taps[0]", "x.taps[1]"]).join(" ")
+  reads = parts_named(condition, ["x", "a", "b", "taps", "gain"])
+  paths_read(reads, path, ["x.a.r", "x.a.r1", "x.b", "x.taps[0]", "x.taps[1]"]).join(" ")
 }
 
 test read_at {

@@ -1,28 +1,40 @@
-// Stops the build if a condition could read a skipped field, or if a stage that has one is asked
-// for as built.
+// Works out which parts each condition reads. It stops the build if one could be a skipped field,
+// or if a stage that has such a field is asked for as built.
 //
 // A value is built again with the default in each skipped field, since the package can't see what
 // was there. So such a condition would be tested against the wrong limit, and such a stage would
 // come back changed.
 part of partsheet
 
-// Returns the rules of the type T, which has these fields, or refuses the type.
-fn testable_rules<T: Stage>(rules: [type_parts.Rule], fields: [Str]) -> [type_parts.Rule]
-    fails type_parts.Refused {
-  for rule in rules {
-    for steps in parts_named(rule.source, fields) {
-      var seen = Set<Text>()
-      if T.skipped_field(steps, edit seen) is some(field) {
-        fail type_parts.Refused {
-          message: "The condition `{rule.source}` could read the skipped field `{field}`, so it "
-            + "can't be tested on the snapped values. Have it name only fields that are read, or "
-            + "write it on the type that it limits.",
-        }
-      }
-    }
-  }
+// One of a type's conditions. `text` is what a refusal quotes, and `reads` has the trail to each
+// part that it names.
+data Rule { text: Text, reads: List<List<Text>> }
 
-  rules
+// Follows the steps of a condition, such as `out.value.shunt`, through a type.
+internal type Search {
+  // The steps so far that a place has too, as in `out.shunt`.
+  trail: List<Text> = [],
+  // Each type that has been reached, with the steps that were left, so that the search ends.
+  seen: Set<Text> = Set(),
+}
+
+// Returns the rules of the type T, which has these fields, or refuses the type.
+fn testable_rules<T: Stage>(rules: [type_parts.Rule], fields: [Str]) -> List<Rule>
+    fails type_parts.Refused {
+  rules.map(rule => Rule {
+    text: rule.message else rule.source,
+    reads: parts_named(rule.source, fields).map(steps => testable_trail<T>(steps, rule.source)),
+  })
+}
+
+fn testable_trail<T: Stage>(steps: [Text], condition: Str) -> List<Text> fails type_parts.Refused {
+  var search = Search {}
+  field = T.skipped_field(steps, edit search) else return search.trail
+  fail type_parts.Refused {
+    message: "The condition `{condition}` could read the skipped field `{field}`, so it can't be "
+      + "tested on the snapped values. Have it name only fields that are read, or write it on the "
+      + "type that it limits.",
+  }
 }
 
 fn field_names<R: record of Stage>() -> List<Str> {
@@ -33,9 +45,14 @@ fn field_names<R: record of Stage>() -> List<Str> {
 
 // The steps that are left once these have reached the items of a list, an array or a Map. Returns
 // none if they only ask for its size.
-fn item_steps(steps: [Text]) -> [Text]? {
+fn Search.enter_items(edit self, steps: [Text]) -> [Text]? {
+  from steps
+
   step = steps.first() else return steps
-  if step == ".size" { none } else if step.starts_with("[") { steps[1..] } else { steps[..0] }
+  if step == ".size" { return none }
+  if not step.starts_with("[") { return steps[..0] }
+  @trail.push(step)
+  steps[1..]
 }
 
 // The steps that are left inside a wrapper that has these rules. A distinct type, a Box and a
@@ -48,8 +65,8 @@ fn inner_steps(steps: [Text], rules: [type_parts.Rule]) -> [Text] {
 const keeps_every_field<T: Stage>: Bool = refuse_if_skipping<T>()
 
 fn refuse_if_skipping<T: Stage>() -> Bool fails type_parts.Refused {
-  var seen = Set<Text>()
-  field = T.skipped_field([], edit seen) else return true
+  var search = Search {}
+  field = T.skipped_field([], edit search) else return true
   fail type_parts.Refused {
     message: "This stage can't be given back as built, since the skipped field `{field}` would lose "
       + "its value. Keep that field outside the stage, or give it a type that can be read.",

@@ -46,8 +46,8 @@ pub trait Stage: Copy reads, builds {
     claim if survey.only is none { identical(result, @as_built(survey.accuracy)) }
 
   // A skipped field that a condition could read, if it follows these steps from a value of this
-  // type and uses all that it finds there. `seen` has the searches so far, so that each one ends.
-  internal skipped_field(steps: [Text], edit seen: Set<Text>) -> Text? uses nothing
+  // type and uses all that it finds there. The search also notes where that is.
+  internal skipped_field(steps: [Text], edit search: Search) -> Text? uses nothing
 
   // Each component in this value, in order, with its place and what it's built from.
   internal spec components(self, stage: Str, path: Str, accuracy: Accuracy?) -> [Component]
@@ -138,7 +138,7 @@ fn Survey.refuse(
   edit self,
   path: Str,
   start: Int,
-  rules: [type_parts.Rule],
+  rules: [Rule],
   broken: Int?,
   attempt: fn(edit Survey) fails Unbuilt,
 ) {
@@ -160,7 +160,7 @@ pub Ohms<S: NamesSeries> is Stage {
     Ohms<S>(try survey.snap(path, :resistor, S.series, F64(self)))
   }
 
-  fn skipped_field(_steps: [Text], edit _seen: Set<Text>) -> Text? { none }
+  fn skipped_field(_steps: [Text], edit _search: Search) -> Text? { none }
 
   spec fn components(self, stage: Str, path: Str, accuracy: Accuracy?) -> [Component] {
     component(stage, path, :resistor, S.series, F64(self), accuracy)
@@ -176,7 +176,7 @@ pub Farads<S: NamesSeries> is Stage {
     Farads<S>(try survey.snap(path, :capacitor, S.series, F64(self)))
   }
 
-  fn skipped_field(_steps: [Text], edit _seen: Set<Text>) -> Text? { none }
+  fn skipped_field(_steps: [Text], edit _search: Search) -> Text? { none }
 
   spec fn components(self, stage: Str, path: Str, accuracy: Accuracy?) -> [Component] {
     component(stage, path, :capacitor, S.series, F64(self), accuracy)
@@ -192,8 +192,8 @@ List<T: Stage> is Stage {
     snapped_items(self, path, edit survey)
   }
 
-  fn skipped_field(steps: [Text], edit seen: Set<Text>) -> Text? {
-    T.skipped_field(try item_steps(steps), edit seen)
+  fn skipped_field(steps: [Text], edit search: Search) -> Text? {
+    T.skipped_field(try search.enter_items(steps), edit search)
   }
 
   spec fn components(self, stage: Str, path: Str, accuracy: Accuracy?) -> [Component] {
@@ -211,8 +211,8 @@ Array<T: Stage, n> is Stage {
     array
   }
 
-  fn skipped_field(steps: [Text], edit seen: Set<Text>) -> Text? {
-    T.skipped_field(try item_steps(steps), edit seen)
+  fn skipped_field(steps: [Text], edit search: Search) -> Text? {
+    T.skipped_field(try search.enter_items(steps), edit search)
   }
 
   spec fn components(self, stage: Str, path: Str, accuracy: Accuracy?) -> [Component] {
@@ -277,8 +277,8 @@ Map<K: Key + Shown + Owned + Copy, V: Stage> is Stage {
     if accepted.size == @size { with_values(self, accepted) } else { none }
   }
 
-  fn skipped_field(steps: [Text], edit seen: Set<Text>) -> Text? {
-    V.skipped_field(try item_steps(steps), edit seen)
+  fn skipped_field(steps: [Text], edit search: Search) -> Text? {
+    V.skipped_field(try search.enter_items(steps), edit search)
   }
 
   spec fn components(self, stage: Str, path: Str, accuracy: Accuracy?) -> [Component] {
@@ -326,7 +326,7 @@ u64 is Inert
 every Inert is Stage {
   fn snapped(self, _path: Str, edit _survey: Survey) -> Self? { self }
 
-  fn skipped_field(_steps: [Text], edit _seen: Set<Text>) -> Text? { none }
+  fn skipped_field(_steps: [Text], edit _search: Search) -> Text? { none }
 
   spec fn components(self, _stage: Str, _path: Str, _accuracy: Accuracy?) -> [Component] { [] }
 
@@ -336,7 +336,7 @@ every Inert is Stage {
 every Decimal is Stage {
   fn snapped(self, _path: Str, edit _survey: Survey) -> Self? { self }
 
-  fn skipped_field(_steps: [Text], edit _seen: Set<Text>) -> Text? { none }
+  fn skipped_field(_steps: [Text], edit _search: Search) -> Text? { none }
 
   spec fn components(self, _stage: Str, _path: Str, _accuracy: Accuracy?) -> [Component] { [] }
 
@@ -364,11 +364,11 @@ every variant of Stage is Stage {
     if is_whole { snapped } else { none }
   }
 
-  fn skipped_field(steps: [Text], edit seen: Set<Text>) -> Text? {
-    if not seen.add(Self.facts.full_name + steps.join("")) { return none }
+  fn skipped_field(steps: [Text], edit search: Search) -> Text? {
+    if not search.seen.add(Self.facts.full_name + steps.join("")) { return none }
     for case in Self {
       for _<F> in case {
-        if F.skipped_field(steps, edit seen) is some(found) { return found }
+        if F.skipped_field(steps, edit search) is some(found) { return found }
       }
     }
 
@@ -400,7 +400,7 @@ every variant of Stage is Stage {
 }
 
 every wrapper of Stage is Stage {
-  const rules: [type_parts.Rule] = testable_rules<Self>(Self.facts.rules, [])
+  const rules: [Rule] = testable_rules<Self>(Self.facts.rules, [])
 
   fn snapped(self, path: Str, edit survey: Survey) -> Self? {
     start = survey.fields.size
@@ -423,10 +423,10 @@ every wrapper of Stage is Stage {
     }
   }
 
-  fn skipped_field(steps: [Text], edit seen: Set<Text>) -> Text? {
-    if not seen.add(Self.facts.full_name + steps.join("")) { return none }
+  fn skipped_field(steps: [Text], edit search: Search) -> Text? {
+    if not search.seen.add(Self.facts.full_name + steps.join("")) { return none }
     for _<F> in Self {
-      return F.skipped_field(inner_steps(steps, Self.facts.rules), edit seen)
+      return F.skipped_field(inner_steps(steps, Self.facts.rules), edit search)
     }
 
     none
@@ -444,7 +444,7 @@ every wrapper of Stage is Stage {
 }
 
 every record of Stage is Stage {
-  const rules: [type_parts.Rule] = testable_rules<Self>(Self.facts.rules, field_names<Self>())
+  const rules: [Rule] = testable_rules<Self>(Self.facts.rules, field_names<Self>())
 
   fn snapped(self, path: Str, edit survey: Survey) -> Self? {
     if survey.passes_over(path) { return self }
@@ -474,13 +474,14 @@ every record of Stage is Stage {
     }
   }
 
-  fn skipped_field(steps: [Text], edit seen: Set<Text>) -> Text? {
-    if not seen.add(Self.facts.full_name + steps.join("")) { return none }
+  fn skipped_field(steps: [Text], edit search: Search) -> Text? {
+    if not search.seen.add(Self.facts.full_name + steps.join("")) { return none }
     if steps.first() is some(step) {
       if Self.facts.skipped.has(step[1..]) { return "{Self.facts.name}{step}" }
       for field<F> in Self {
         if step[1..] == part_path("", field.name, field.index) {
-          return F.skipped_field(steps[1..], edit seen)
+          search.trail.push(step)
+          return F.skipped_field(steps[1..], edit search)
         }
       }
     }
@@ -488,7 +489,7 @@ every record of Stage is Stage {
     // The steps don't lead to one field, so any of them could be read.
     if Self.facts.skipped.first() is some(name) { return "{Self.facts.name}.{name}" }
     for _<F> in Self {
-      if F.skipped_field([], edit seen) is some(found) { return found }
+      if F.skipped_field([], edit search) is some(found) { return found }
     }
 
     none
