@@ -79,3 +79,19 @@ test "just the fields that are out of range are refused, in any wrapper" (is_hig
 
   expect refused_places(stage).sorted().join(" ") == high.sorted().join(" ")
 }
+
+data Bank { taps: Map<Text, R> } where taps.values().sum(r => F64(r)) <= 10_170.0
+
+test "a Map is refused if its entries only break a condition together" {
+  (first, second) =
+    each(("in", "out"), ("U1.in", "U1.out"), ("1.2 kHz", "1.5 kHz"), ("bit[0]", "bit[1]"))
+  expect refusals(Bank { taps: Map.of_pairs([(first, R(5_060)), (second, R(5_060))]) })
+    == ["s.taps: the snapped values break a condition (taps.values().sum(r => F64(r)) <= 10_170.0)"]
+}
+
+data Capped { taps: Map<Text, R> } where taps.values().all(r => r <= 5_000)
+
+test "an entry that breaks a condition alone is refused under its own key" {
+  expect refusals(Capped { taps: Map.of_pairs([("U1.in", R(1_000)), ("U1.out", R(4_950))]) })
+    == ["s.taps[U1.out]: snaps to 5.1 kΩ E24, out of range (taps.values().all(r => r <= 5_000))"]
+}
