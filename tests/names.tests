@@ -95,3 +95,34 @@ test "an entry that breaks a condition alone is refused under its own key" {
   expect refusals(Capped { taps: Map.of_pairs([("U1.in", R(1_000)), ("U1.out", R(4_950))]) })
     == ["s.taps[U1.out]: snaps to 5.1 kΩ E24, out of range (taps.values().all(r => r <= 5_000))"]
 }
+
+data Tap { r: R, spares: List<R> }
+
+fn Tap.fits(self) -> Bool { @r <= 5_000 and @spares.all(r => r <= 5_000) }
+
+data Keyed { taps: Map<Text, Tap>, total: F64 }
+  where taps.values().all(tap => tap.fits()) and taps.values().sum(tap => F64(tap.r)) <= total
+
+// With these, one key's place can look as if it were inside another's.
+type Piece = Int where 0 <= it < 9
+const pieces: [Str] = ["a", ".", "[", "]", "].r", "].spares[0", "%5D", " ", "Ω"]
+
+type Pieces = List<Piece> where it.size <= 3
+
+fn keyed(keys: [Text], first: Tap, second: Tap, total: F64) -> Keyed {
+  Keyed { taps: Map.of_pairs([(copy keys[0], first), (copy keys[1], second)]), total }
+}
+
+test "a key can be any text" (start: Pieces, first: Pieces, second: Pieces) {
+  keys = [start + first, start + second].map(key => key.map(piece => pieces[piece]).join(""))
+  if keys[0] == keys[1] { return }
+
+  fine = Tap { r: 990, spares: [990] }
+  expect refused_places(keyed(keys, fine, fine, 2_000.0)).is_empty()
+  expect refused_places(keyed(keys, fine, fine, 1_995.0)).join(" ") == "s.taps"
+  expect refused_places(keyed(keys, Tap { ..fine, r: 4_950 }, fine, 1e6)) == ["s.taps[{keys[0]}].r"]
+  expect refused_places(keyed(keys, fine, Tap { ..fine, spares: [4_950] }, 1e6))
+    == ["s.taps[{keys[1]}].spares[0]"]
+  expect refused_places(keyed(keys, fine, Tap { ..fine, spares: [0] }, 1e6))
+    == ["s.taps[{keys[1]}].spares[0]"]
+}
