@@ -13,11 +13,12 @@ None.
 7. The stage that I get back has exactly the values that the sheet orders for it.
 8. Moving never changes the value at any place, and never loses or adds a part.
 9. The sheet that I started a move from is unchanged.
+10. Every refusal names a place that my stage has, whatever its fields and keys are called.
+11. A refused value keeps its whole stage off the sheet, which is left unchanged.
 
 ## Other rules
 - "Closer" is the plain difference, and not a ratio. So 1.049 kΩ snaps to 1 kΩ in E24.
 - 10 kΩ from E24 and 10 kΩ from E96 are two parts, since a series stands for a tolerance.
-- A refused value keeps its whole stage off the sheet.
 - An ideal value that's outside its range can't be put in the record at all, even if it would snap back inside. It's stopped in the caller's code, and isn't a refusal.
 - A condition between fields, such as `low < high`, counts as a range.
 - A range that's a `claim` doesn't stop the build, even if Stet can't run it. A value that breaks such a claim gets past rule 3 in a program that was never proved, and the user's `stet prove` and release turn it down.

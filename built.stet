@@ -29,5 +29,5 @@ fn Survey.build<T: Stage>(take self, stage: T) -> T fails AccuracyRefused {
 
   _ = keeps_every_field<T>
   var survey = self
-  stage.snapped("", edit survey) else fail AccuracyRefused { refusals: survey.refusals }
+  survey.read(stage) else fail AccuracyRefused { refusals: survey.refusals }
 }

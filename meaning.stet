@@ -75,13 +75,15 @@ spec fn Survey.follows(self, before: Survey, is_accepted: Bool) -> Bool {
   @stage == before.stage
     and @accuracy == before.accuracy
     and @only == before.only
+    and @is_explaining == before.is_explaining
     and @refusals.size >= before.refusals.size
     and is_accepted == (@refusals.size == before.refusals.size)
 }
 
-// Whether just these fields have been found since `before`. A trial's fields are thrown away.
+// Whether just these fields have been found since `before`. They're thrown away if the stage is
+// already refused.
 spec fn Survey.adds(self, before: Survey, found: [Component]) -> Bool {
-  @only is not none or listed(@fields) == listed(before.fields) + found
+  @only is not none or @is_explaining or listed(@fields) == listed(before.fields) + found
 }
 
 spec fn built_value(kind: Kind, series: Series, ideal: F64, accuracy: Accuracy?) -> F64? {

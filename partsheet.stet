@@ -12,7 +12,9 @@ import ./accuracy { Accuracy }
 import ./choice { Choice, Selection, is_near, select }
 import ./move { is_move_of, parts_moved_up }
 import ./part
-import ./paths { collection_path, is_within, part_path, parts_named, paths_read, shared_path }
+import ./paths {
+  collection_path, escaped, is_within, part_path, parts_named, paths_read, shared_path, unescaped,
+}
 import ./refusal
 import ./series
 import ./snap
@@ -57,7 +59,7 @@ pub fn Sheet.add(edit self, name: Str, stage: any Stage) fails Refused {
   claim @split_pairs == old @split_pairs
 
   var survey = Survey { stage: name }
-  is_accepted = stage.snapped("", edit survey) is not none
+  is_accepted = survey.read(stage) is not none
   @add_survey(survey, is_accepted) catch refused { fail refused.into_ordinary() }
 }
 
@@ -79,7 +81,7 @@ pub fn Sheet.add_within(edit self, name: Str, stage: any Stage, percent: F64)
   claim @split_pairs == old @split_pairs
 
   var survey = Survey.within(name, percent)
-  is_accepted = stage.snapped("", edit survey) is not none
+  is_accepted = survey.read(stage) is not none
   @add_survey(survey, is_accepted)
 }
 

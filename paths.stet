@@ -6,6 +6,17 @@ pub fn part_path(path: Str, name: Str, index: Int) -> Text {
   if path == "" { step } else { "{path}.{step}" }
 }
 
+const plain_bytes = ascii_set_where(byte => byte is not '.' | '[' | ']' | '%')
+
+// A Map's key, with nothing left in it that could be taken for the start or the end of a step. The
+// functions below need paths whose keys are escaped.
+pub fn escaped(key: Str) -> Text { key.percent_encode(keep: plain_bytes) }
+
+// The path with its keys as they print.
+pub fn unescaped(path: Str) -> Text {
+  path.percent_decode() else panic("a path only has a % where a key was escaped")
+}
+
 // Whether `inner` is the value at `outer`, or something inside it.
 pub fn is_within(inner: Str, outer: Str) -> Bool {
   rest = inner.strip_prefix(outer) else return false

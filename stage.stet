@@ -63,7 +63,10 @@ pub trait Stage: Copy reads, builds {
 type Survey {
   stage: Text,
   accuracy: Accuracy? = none,
-  // A trial (see blame.stet) snaps only what's within these paths.
+  // Whether the stage is known to be refused, and this is finding out why (see blame.stet). Such a
+  // survey has to take paths apart, so the keys in them are escaped.
+  is_explaining: Bool = false,
+  // A trial snaps only what's within these paths.
   only: List<Text>? = none,
   // Hundreds of trials may snap the same values, so they remember the searches for pairs.
   remembered: Map<(Kind, Series, u64), Selection> = Map(),
@@ -80,6 +83,26 @@ fn Survey.within(stage: Str, percent: F64) -> Survey fails AccuracyRefused {
   }
 
   Survey { stage, accuracy }
+}
+
+// Returns the stage with its components snapped, or none after recording what's wrong with it.
+fn Survey.read<T: Stage>(edit self, stage: T) -> T? {
+  from stage
+  require @only is none and not @is_explaining and @refusals.is_empty()
+  claim identical(result, stage.as_built(old @accuracy))
+  claim @refusals.is_empty() == (result is not none)
+  claim if result is not none {
+    listed(@fields) == listed(old @fields) + stage.components(old @stage, "", old @accuracy)
+  }
+
+  built = stage.snapped("", edit self)
+  if built is none {
+    self = Survey { stage: @stage, accuracy: @accuracy, is_explaining: true }
+    _ = stage.snapped("", edit self)
+    for edit refusal in @refusals { refusal.place.field = unescaped(refusal.place.field) }
+  }
+
+  built
 }
 
 fn Survey.snap(edit self, path: Str, kind: Kind, series: Series, ideal: F64) -> F64? {
@@ -143,14 +166,15 @@ fn Survey.refuse(
   attempt: fn(edit Survey) fails Unbuilt,
 ) {
   claim @stage == old @stage, @accuracy == old @accuracy, @only == old @only, @fields == old @fields
+  claim @is_explaining == old @is_explaining
   claim @refusals.size >= old @refusals.size + if broken is none { 0 } else { 1 }
 
-  trial = Survey { stage: @stage, accuracy: @accuracy }
+  trial = Survey { stage: @stage, accuracy: @accuracy, is_explaining: true }
   var inquiry = Inquiry { path, rules, fields: @fields[start..], trial }
-  if @only is none {
+  if @is_explaining and @only is none {
     @refusals.append(inquiry.refusals(broken, attempt))
   } else if broken is some(at) {
-    // A trial only has to know which value broke, so it starts no trials of its own.
+    // Other surveys only have to know which value broke, so they start no trials.
     @refusals.push(inquiry.refusal(path, at))
   }
 }
@@ -269,9 +293,13 @@ Map<K: Key + Shown + Owned + Copy, V: Stage> is Stage {
         is_built_so_far(accepted, @values()[..at], survey.accuracy)
       }
 
-      if @value_at(at).snapped("{path}[{@key_at(at)}]", edit survey) is some(snapped) {
-        accepted.push(snapped)
+      inner = if survey.is_explaining {
+        "{path}[{escaped("{@key_at(at)}")}]"
+      } else {
+        "{path}[{@key_at(at)}]"
       }
+
+      if @value_at(at).snapped(inner, edit survey) is some(snapped) { accepted.push(snapped) }
     }
 
     if accepted.size == @size { with_values(self, accepted) } else { none }
