@@ -11,19 +11,11 @@ type Inquiry {
   rules: [Rule],
   // The components inside it.
   fields: [Field],
+  // The ideal value of each of those, by its path.
+  ideals: read Map<Text, F64>,
   // The survey that each trial uses in turn.
   trial: Survey,
 }
-
-// How a rule fares in a trial. `breaks` holds all the paths that were snapped. It's `blocked` if
-// some other refusal always comes first.
-type Verdict = breaks(List<Text>) | holds | blocked
-
-// The most suspects that are tried in every combination, which takes twice as long for each.
-const max_combined = 8
-
-// The most components in one value that are tried one by one, which takes quadratic time.
-const max_itemized = 100
 
 // Returns a refusal for each component that breaks one of the rules, in the order of the fields.
 // `broken` is the first rule that the snapped parts break together. It's none if a part was
@@ -45,7 +37,7 @@ fn Inquiry.refusals(
   refusals
 }
 
-// Refuses each value that's at fault by itself. If none is, it refuses whatever holds them all.
+// Refuses each place that's at fault. If none is by itself, it refuses whatever holds them all.
 fn Inquiry.blame(
   edit self,
   at: Int,
@@ -55,51 +47,34 @@ fn Inquiry.blame(
 
   suspects = @suspects(at)
   if suspects.size > 1 {
-    culprits = @culprits(at, suspects, attempt)
-    if not culprits.is_empty() { return culprits.map(culprit => @refusal(culprit, at)) }
+    places = places_at_fault(suspects, copy @path, paths => @verdict(at, copy paths, attempt))
+    if not places.is_empty() { return places.map(place => @refusal(place, at)) }
   }
 
-  var holder: Str = suspects.first() else @path
-  for suspect in suspects { holder = shared_path(holder, suspect) }
+  var holder: Str = suspects.first()?.path else @path
+  for suspect in suspects { holder = shared_path(holder, suspect.path) }
   [@refusal(holder, at)]
 }
 
-// The suspects that break this rule alone, unless snapping others with them mends it. With
-// `load <= 5_000 and r1 == r2`, r1 breaks it alone, but only because r2 hasn't been snapped.
-fn Inquiry.culprits(
-  edit self,
-  at: Int,
-  suspects: [Text],
-  attempt: fn(edit Survey) fails Unbuilt,
-) -> List<Text> {
-  breakers = suspects.filter(suspect => {
-    :breaks(chosen) = @verdict(at, [copy suspect], attempt) else return false
-    suspects.all(other => other == suspect or not is_chosen(other, chosen))
-  })
-
-  // There are too many to tell which of a list's items only had to match, so the list stands in.
-  if breakers.size > max_combined {
-    return Set.of(breakers.map(breaker => copy collection_path(breaker, @path))).keys()
-  }
-
-  // Each group has the other suspects, and some of the breakers.
-  var groups: List<List<Text>> = [suspects.filter(suspect => not breakers.has(suspect))]
-  for breaker in breakers { groups.append(groups.map(group => group + [copy breaker])) }
-  harmless = groups[1..].filter(group => @verdict(at, group, attempt) is :holds)
-  breakers.filter(breaker => not harmless.any(group => group.has(breaker)))
-}
-
 // The components that a rule may read. In a large value, each list is one suspect.
-fn Inquiry.suspects(self, at: Int) -> List<Text> {
-  var suspects = Set<Text>()
+fn Inquiry.suspects(self, at: Int) -> List<Suspect> {
+  var suspects = Map<Text, Suspect>()
   for outer in @paths_read(at) {
-    inside = @fields.map(field => field.place.field[..]).filter(inner => is_within(inner, outer))
-    for inner in inside {
-      suspects.add(if inside.size <= max_itemized { inner } else { collection_path(inner, outer) })
+    is_long = @fields.count(field => is_within(field.place.field, outer)) > max_itemized
+    for field in @fields {
+      inner = field.place.field
+      if not is_within(inner, outer) { continue }
+
+      path: Str = if is_long { collection_path(inner, outer) } else { inner }
+      _ = suspects.get_or_insert_by(path, () => {
+        if path != inner { return Suspect { path } }
+        ideal = @ideals.get(path) else panic("every component has an ideal value")
+        Suspect { path, ideal, snapped: field.choice.to_float() }
+      })
     }
   }
 
-  suspects.keys()
+  suspects.values()
 }
 
 // Tests this rule in a trial that snaps these paths. Another condition may break first, as

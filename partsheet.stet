@@ -10,6 +10,7 @@ import type_parts { Array, Each, Optional }
 import unicode
 import ./accuracy { Accuracy }
 import ./choice { Choice, Selection, is_near, select }
+import ./culprits { Suspect, Verdict, max_itemized, places_at_fault }
 import ./move { is_move_of, parts_moved_up }
 import ./part
 import ./paths {

@@ -19,18 +19,31 @@ pub fn unescaped(path: Str) -> Text {
 
 // Whether `inner` is the value at `outer`, or something inside it.
 pub fn is_within(inner: Str, outer: Str) -> Bool {
-  rest = inner.strip_prefix(outer) else return false
-  outer == "" or rest == "" or rest.starts_with(".") or rest.starts_with("[")
+  // Deep paths share long prefixes, so the byte where `outer` would end is tested first.
+  is_at_step = inner.size == outer.size or inner.get(outer.size) is some('.' | '[')
+  outer == "" or (is_at_step and inner.starts_with(outer))
 }
 
 // The innermost value that holds both.
 pub fn shared_path(first: Str, second: Str) -> Str {
   var shared = first
-  while not is_within(second, shared) {
-    shared = shared[..shared.bytes.find_last_where(byte => byte is '.' | '[') else 0]
+  while not is_within(second, shared) { shared = parent_path(shared) }
+  shared
+}
+
+// The values that hold this one, from the innermost to the stage.
+pub fn holders(path: Str) -> List<Str> {
+  var found = List<Str>(), holder = path
+  while holder != "" {
+    holder = parent_path(holder)
+    found.push(holder)
   }
 
-  shared
+  found
+}
+
+fn parent_path(path: Str) -> Str {
+  path[..path.bytes.find_last_where(byte => byte is '.' | '[') else 0]
 }
 
 // The outermost list, array or Map that holds `inner` and is within `outer`, or else `inner`.

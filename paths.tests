@@ -16,6 +16,11 @@ test shared_path {
   "a.r", "b.r"      => ""
 }
 
+test holders {
+  "a[1].r" => ["a[1]", "a", ""]
+  "[1]"    => [""]
+}
+
 test collection_path {
   "a.r", ""                      => "a.r"
   "a[1].taps[2]", ""             => "a"

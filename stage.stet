@@ -66,6 +66,8 @@ type Survey {
   // Whether the stage is known to be refused, and this is finding out why (see blame.stet). Such a
   // survey has to take paths apart, so the keys in them are escaped.
   is_explaining: Bool = false,
+  // Such a survey also keeps each component's ideal value, by its path.
+  ideals: Map<Text, F64> = Map(),
   // A trial snaps only what's within these paths.
   only: List<Text>? = none,
   // Hundreds of trials may snap the same values, so they remember the searches for pairs.
@@ -121,6 +123,7 @@ fn Survey.snap(edit self, path: Str, kind: Kind, series: Series, ideal: F64) -> 
 
   if @only is some(chosen) and not is_chosen(path, chosen) { return ideal }
 
+  if @is_explaining and @only is none { @ideals[path] = ideal }
   selection = if @only is none or @accuracy is none {
     select(kind, series, ideal, @accuracy)
   } else {
@@ -170,7 +173,7 @@ fn Survey.refuse(
   claim @refusals.size >= old @refusals.size + if broken is none { 0 } else { 1 }
 
   trial = Survey { stage: @stage, accuracy: @accuracy, is_explaining: true }
-  var inquiry = Inquiry { path, rules, fields: @fields[start..], trial }
+  var inquiry = Inquiry { path, rules, fields: @fields[start..], ideals: @ideals, trial }
   if @is_explaining and @only is none {
     @refusals.append(inquiry.refusals(broken, attempt))
   } else if broken is some(at) {

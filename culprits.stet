@@ -1,0 +1,130 @@
+// Searches for the places at which one condition breaks, by snapping some of what it reads at a
+// time.
+import ./paths { collection_path, holders, is_within }
+
+// A component that the condition reads, or a long list of them, which has no values of its own.
+pub data Suspect { path: Text, ideal: F64 = 1.0, snapped: F64 = 1.0 }
+
+// How a condition fares in a trial. `breaks` holds all the paths that had to be snapped. It's
+// `blocked` if some other refusal always comes first.
+pub type Verdict = breaks(List<Text>) | holds | blocked
+
+// The most components in one value that are tried one by one, which takes quadratic time.
+pub const max_itemized = 100
+
+// The most suspects that are tried in every combination, which takes twice as long for each.
+const max_combined = 8
+
+// Returns each suspect that's at fault by itself, and the innermost value that holds any other
+// fault. The condition is on the value at `path`. It holds with no suspect snapped, and breaks with
+// all of them. `trial` tests it with just some snapped.
+pub fn places_at_fault(suspects: [Suspect], path: Str, trial: fn([Text]) -> Verdict) -> List<Text> {
+  var search = Search { suspects: suspects.map(suspect => suspect.path) }
+  search.clear_in_turn(in_trial_order(suspects), trial)
+  while search.clear_groups(trial) {}
+
+  var places = search.culprits(trial)
+
+  // There are too many to tell which of a list's items only had to match, so the list stands in.
+  if places.size > max_combined {
+    return Set.of(places.map(place => copy collection_path(place, path))).keys()
+  }
+
+  for suspect in search.left() {
+    if places.has(suspect) { continue }
+    if search.faulty_holder(suspect, trial) is some(holder) { places.push_unique(holder) }
+  }
+
+  places.filter(outer => not places.any(inner => inner != outer and is_within(inner, outer)))
+}
+
+// Those that move least come first, so that a fault which adds up is left with the largest move.
+fn in_trial_order(suspects: [Suspect]) -> List<Text> {
+  suspects
+    .sorted_by(suspect => (suspect.snapped / suspect.ideal - 1.0).abs())
+    .map(suspect => suspect.path)
+}
+
+// The condition holds with all of the `cleared` suspects snapped.
+type Search { suspects: List<Text>, cleared: List<Text> = [] }
+
+fn Search.left(self) -> List<Text> { @suspects.filter(suspect => not @cleared.has(suspect)) }
+
+// Clears these if the condition still holds with them snapped too.
+fn Search.clear(edit self, paths: [Text], trial: fn([Text]) -> Verdict) -> Bool {
+  if trial(@cleared + paths) is not :holds { return false }
+  @cleared.extend(paths)
+  true
+}
+
+// Clears each of these that it can, in order. Most are usually fine, so it tries many at once.
+fn Search.clear_in_turn(edit self, paths: [Text], trial: fn([Text]) -> Verdict) {
+  if @clear(paths, trial) or paths.size <= 1 { return }
+  @clear_in_turn(paths[..paths.size / 2], trial)
+  @clear_in_turn(paths[paths.size / 2..], trial)
+}
+
+// Clears those that are only fine together, as with `r1 == r2`. Returns whether it found any.
+fn Search.clear_groups(edit self, trial: fn([Text]) -> Verdict) -> Bool {
+  var has_found = false
+  for group in groups_of(@left()) {
+    more = group.filter(path => not @cleared.has(path))
+    if not more.is_empty() and @clear(more, trial) { has_found = true }
+  }
+
+  has_found
+}
+
+// The suspects that are left and break the condition alone, unless snapping some of them together
+// mends it. With `r1 == r2 and r2 < high`, r1 breaks it alone, but only because r2 isn't snapped.
+fn Search.culprits(self, trial: fn([Text]) -> Verdict) -> List<Text> {
+  breakers = @left().filter(suspect => @breaks_alone(suspect, trial))
+  harmless = groups_of(breakers).filter(group => group.size > 1 and trial(group) is :holds)
+  breakers.filter(breaker => not harmless.any(group => group.has(breaker)))
+}
+
+// Whether the condition breaks if the suspects within this value are the only ones snapped.
+fn Search.breaks_alone(self, value: Str, trial: fn([Text]) -> Verdict) -> Bool {
+  :breaks(chosen) = trial(@suspects.filter(path => is_within(path, value))) else return false
+  @suspects.all(path => is_within(path, value) or not chosen.any(outer => is_within(path, outer)))
+}
+
+// The innermost value around a suspect that breaks the condition alone, and not just because
+// something outside has to match it. It's none if that would be the one that holds every suspect.
+fn Search.faulty_holder(self, suspect: Str, trial: fn([Text]) -> Verdict) -> Text? {
+  for holder in holders(suspect) {
+    count = @suspects.count(path => is_within(path, holder))
+    if count == @suspects.size or count > max_itemized { break }
+
+    outside = @cleared.filter(path => not is_within(path, holder))
+    if @breaks_alone(holder, trial) and trial(outside) is :holds { return holder }
+  }
+
+  none
+}
+
+// The groups that are worth trying together, smallest first. That's all of them if the paths are
+// few. Otherwise it's the small ones, and those that are in one value.
+fn groups_of(paths: [Text]) -> List<List<Text>> {
+  var groups = List<List<Int>>(), latest = List.filled_by(paths.size, at => List.filled(1, at))
+  for size in 1..=paths.size {
+    groups.extend(latest)
+    next_count = latest.size * (paths.size - size) / (size + 1)
+    if groups.size + next_count >= 1 << max_combined { break }
+    latest = latest.flat_map(group => {
+      after = group[group.size - 1] + 1
+      List.filled_by(paths.size - after, at => group + [after + at])
+    })
+  }
+
+  var found = Set.of(groups.map(group => group.map(at => paths[at])))
+  for path in paths {
+    for holder in holders(path) {
+      group = paths.filter(other => is_within(other, holder))
+      if group.size > max_combined { break }
+      found.add(group)
+    }
+  }
+
+  found.keys()
+}
