@@ -13,9 +13,16 @@ type Inquiry {
   fields: [Field],
   // The ideal value of each of those, by its path.
   ideals: read Map<Text, F64>,
+  // What the terms of its rules read, after those of the values inside it.
+  ties: [Tie],
+  // The values that are known not to be at fault, and which trials can therefore leave alone.
+  sound: List<Text> = [],
   // The survey that each trial uses in turn.
   trial: Survey,
 }
+
+// The values that one term reads together. `start` is the first field of the value that it's on.
+data Tie { start: Int, paths: List<Text> }
 
 // Returns a refusal for each component that breaks one of the rules, in the order of the fields.
 // `broken` is the first rule that the snapped parts break together. It's none if a part was
@@ -27,6 +34,7 @@ fn Inquiry.refusals(
 ) -> List<AccuracyRefusal> {
   claim if broken is not none { not result.is_empty() }
 
+  @find_sound_values(attempt)
   var refusals = List<AccuracyRefusal>()
   if broken is some(at) { refusals = @blame(at, attempt) }
   for at in (broken else -1) + 1..@rules.size {
@@ -35,6 +43,36 @@ fn Inquiry.refusals(
 
   refusals.sort_by(refusal => @last_field_in(refusal.place.field) else @fields.size)
   refusals
+}
+
+// Tries what each term reads, along with all that's tied to it, so that no term sees some of its
+// values snapped and others not. A helper may rely on something that's only true of such a whole,
+// such as `low <= high`, and panic otherwise.
+fn Inquiry.find_sound_values(edit self, attempt: fn(edit Survey) fails Unbuilt) {
+  var tried = List<Text>()
+  term_count = @rules.sum(rule => rule.terms.size)
+  for tie in @ties.last_items(term_count) {
+    if tie.paths.all(path => is_chosen(path, tried)) { continue }
+    group = @tied_to(tie.paths) else continue
+    tried.extend(group)
+    @run_trial(group, attempt) catch _ { continue }
+    @sound.extend(group)
+  }
+}
+
+// These values, and all that are tied to them by a chain of terms. It's none if there are too many.
+fn Inquiry.tied_to(self, paths: [Text]) -> List<Text>? {
+  var group = copy paths
+  loop {
+    size = group.size
+    for tie in reverse @ties {
+      if not tie.paths.any(path => group.any(other => overlaps(path, other))) { continue }
+      group.append(tie.paths.filter(path => not is_chosen(path, group)))
+      if group.size > max_itemized { return none }
+    }
+
+    if group.size == size { return group }
+  }
 }
 
 // Refuses each place that's at fault. If none is by itself, it refuses whatever holds them all.
@@ -88,10 +126,7 @@ fn Inquiry.verdict(
 ) -> Verdict {
   var chosen = paths
   loop {
-    @trial.only = chosen
-    @trial.fields.clear()
-    @trial.refusals.clear()
-    attempt(edit @trial) catch unbuilt {
+    @run_trial(chosen, attempt) catch unbuilt {
       in_the_way = match unbuilt.rule {
         none => @trial.refusals.map(refusal => refusal.place.field)
         some(first) if first < at => @paths_read(first)
@@ -108,10 +143,21 @@ fn Inquiry.verdict(
   }
 }
 
+fn Inquiry.run_trial(edit self, paths: [Text], attempt: fn(edit Survey) fails Unbuilt)
+    fails Unbuilt {
+  @trial.only = copy paths
+  @trial.fields.clear()
+  @trial.refusals.clear()
+  attempt(edit @trial)
+}
+
 fn is_chosen(path: Str, chosen: [Text]) -> Bool { chosen.any(outer => is_within(path, outer)) }
 
+// The values that a rule may read, apart from the sound ones.
 fn Inquiry.paths_read(self, at: Int) -> List<Text> {
-  paths_read(@rule(at).reads, @path, @fields.map(field => field.place.field[..]))
+  reads = @rule(at).terms.flat_map(term => term.reads)
+  paths_read(reads, @path, @fields.map(field => field.place.field[..]))
+    .filter(path => not is_chosen(path, @sound))
 }
 
 fn Inquiry.refusal(self, path: Str, at: Int) -> AccuracyRefusal {

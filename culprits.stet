@@ -38,11 +38,33 @@ pub fn places_at_fault(suspects: [Suspect], path: Str, trial: fn([Text]) -> Verd
   places.filter(outer => not places.any(inner => inner != outer and is_within(inner, outer)))
 }
 
-// Those that move least come first, so that a fault which adds up is left with the largest move.
-fn in_trial_order(suspects: [Suspect]) -> List<Text> {
-  suspects
-    .sorted_by(suspect => (suspect.snapped / suspect.ideal - 1.0).abs())
-    .map(suspect => suspect.path)
+// The suspects in batches of the same values, in the order that they're snapped. Those that move
+// least come first, so that a fault which adds up is left with the largest move. But a helper may
+// rely on `low <= high`, so none comes before one that it would reach or pass.
+fn in_trial_order(suspects: [Suspect]) -> List<List<Text>> {
+  var waiting =
+    suspects.group_by(suspect => (suspect.ideal.bits(), suspect.snapped.bits())).values()
+  waiting.sort_by(batch => (batch[0].snapped / batch[0].ideal - 1.0).abs())
+
+  var batches = List<List<Text>>()
+  while not waiting.is_empty() {
+    next = waiting.find_where(batch => not waiting.any(other => batch[0].overtakes(other[0])))
+    var batch = waiting.remove(next else panic("the one in front overtakes none"))
+
+    // If a batch has to be split, an earlier field stays below a later one.
+    if batch[0].snapped > batch[0].ideal { batch.reverse() }
+    batches.push(batch.map(suspect => suspect.path))
+  }
+
+  batches
+}
+
+// Whether snapping this one alone takes it to or past another, though it's still behind once both
+// are.
+fn Suspect.overtakes(self, other: Suspect) -> Bool {
+  if @ideal == @snapped or (@ideal == other.ideal and @snapped == other.snapped) { return false }
+  @ideal <= other.ideal <= @snapped <= other.snapped
+    or @ideal >= other.ideal >= @snapped >= other.snapped
 }
 
 // The condition holds with all of the `cleared` suspects snapped.
@@ -57,11 +79,14 @@ fn Search.clear(edit self, paths: [Text], trial: fn([Text]) -> Verdict) -> Bool 
   true
 }
 
-// Clears each of these that it can, in order. Most are usually fine, so it tries many at once.
-fn Search.clear_in_turn(edit self, paths: [Text], trial: fn([Text]) -> Verdict) {
+// Clears each suspect that it can, in order. Most are usually fine, so it tries many at once, and
+// only splits a batch if it has to.
+fn Search.clear_in_turn(edit self, batches: [List<Text>], trial: fn([Text]) -> Verdict) {
+  paths = batches.flat_map(batch => batch)
   if @clear(paths, trial) or paths.size <= 1 { return }
-  @clear_in_turn(paths[..paths.size / 2], trial)
-  @clear_in_turn(paths[paths.size / 2..], trial)
+  if batches.size == 1 { return @clear_in_turn(paths.map(path => [copy path]), trial) }
+  @clear_in_turn(batches[..batches.size / 2], trial)
+  @clear_in_turn(batches[batches.size / 2..], trial)
 }
 
 // Clears those that are only fine together, as with `r1 == r2`. Returns whether it found any.

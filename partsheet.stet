@@ -14,7 +14,8 @@ import ./culprits { Suspect, Verdict, max_itemized, places_at_fault }
 import ./move { is_move_of, parts_moved_up }
 import ./part
 import ./paths {
-  collection_path, escaped, is_within, part_path, parts_named, paths_read, shared_path, unescaped,
+  collection_path, escaped, is_within, overlaps, part_path, parts_named, paths_read, shared_path,
+  terms_of, unescaped,
 }
 import ./refusal
 import ./series

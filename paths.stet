@@ -24,6 +24,11 @@ pub fn is_within(inner: Str, outer: Str) -> Bool {
   outer == "" or (is_at_step and inner.starts_with(outer))
 }
 
+// Whether one of these values is within the other.
+pub fn overlaps(first: Str, second: Str) -> Bool {
+  is_within(first, second) or is_within(second, first)
+}
+
 // The innermost value that holds both.
 pub fn shared_path(first: Str, second: Str) -> Str {
   var shared = first
@@ -71,6 +76,26 @@ pub fn paths_read(reads: [List<Text>], path: Str, components: [Str]) -> List<Tex
   }
 
   found
+}
+
+// The terms that a condition joins with `and`, each of which holds or breaks whatever the others
+// read. It's all one term if that's in doubt, as when a pattern could bind a name for the rest.
+pub fn terms_of(condition: Str) -> List<Text> {
+  has_doubt = condition.bytes.any(byte => byte is '"' | '\'' | '`' | '{')
+    or mentions(condition).any(mention => mention[0] is ".or" | ".is")
+
+  var terms: List<Text> = [""], depth = 0
+  for word in condition.words() {
+    if word == "and" and depth == 0 and not has_doubt {
+      terms.push("")
+      continue
+    }
+
+    depth += word.count("(") + word.count("[") - word.count(")") - word.count("]")
+    terms[terms.size - 1].add("{word} ")
+  }
+
+  terms.map(term => copy term.trim_end())
 }
 
 // The steps to each part that a condition names, from the value that it's on. It can only get at

@@ -28,6 +28,14 @@ test collection_path {
   "a[1].taps[2]", "a[1].taps[2]" => "a[1].taps[2]"
 }
 
+test terms_of {
+  "a < b and\n  f(a and b, [c]) and c" => ["a < b", "f(a and b, [c])", "c"]
+  "a and b or c"                       => ["a and b or c"]
+  "a is some(r) and r < b"             => ["a is some(r) and r < b"]
+  "if a and b \{ c } else \{ d }"      => ["if a and b \{ c } else \{ d }"]
+  "a == \"x and y\""                   => ["a == \"x and y\""]
+}
+
 fn read_at(path: Str, condition: Str) -> Text {
   reads = parts_named(condition, ["x", "a", "b", "taps", "gain"])
   paths_read(reads, path, ["x.a.r", "x.a.r1", "x.b", "x.taps[0]", "x.taps[1]"]).join(" ")

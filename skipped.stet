@@ -6,9 +6,12 @@
 // come back changed.
 part of partsheet
 
-// One of a type's conditions. `text` is what a refusal quotes, and `reads` has the trail to each
-// part that it names.
-data Rule { text: Text, reads: List<List<Text>> }
+// One of a type's conditions. `text` is what a refusal quotes.
+data Rule { text: Text, terms: List<Term> }
+
+// A condition's terms are what it joins with `and`. `reads` has the trail to each part that's
+// named.
+data Term { reads: List<List<Text>> }
 
 // Follows the steps of a condition, such as `out.value.shunt`, through a type.
 internal type Search {
@@ -23,7 +26,9 @@ fn testable_rules<T: Stage>(rules: [type_parts.Rule], fields: [Str]) -> List<Rul
     fails type_parts.Refused {
   rules.map(rule => Rule {
     text: rule.message else rule.source,
-    reads: parts_named(rule.source, fields).map(steps => testable_trail<T>(steps, rule.source)),
+    terms: terms_of(rule.source).map(term => Term {
+      reads: parts_named(term, fields).map(steps => testable_trail<T>(steps, rule.source)),
+    }),
   })
 }
 

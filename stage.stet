@@ -66,8 +66,9 @@ type Survey {
   // Whether the stage is known to be refused, and this is finding out why (see blame.stet). Such a
   // survey has to take paths apart, so the keys in them are escaped.
   is_explaining: Bool = false,
-  // Such a survey also keeps each component's ideal value, by its path.
+  // Such a survey also keeps each component's ideal value by its path, and the ties so far.
   ideals: Map<Text, F64> = Map(),
+  ties: List<Tie> = [],
   // A trial snaps only what's within these paths.
   only: List<Text>? = none,
   // Hundreds of trials may snap the same values, so they remember the searches for pairs.
@@ -154,8 +155,21 @@ fn Survey.snap(edit self, path: Str, kind: Kind, series: Series, ideal: F64) -> 
 
 // Whether this is a trial that snaps nothing in the value at `path`, which can then stay as it is.
 fn Survey.passes_over(self, path: Str) -> Bool {
-  @only is some(chosen)
-    and not chosen.any(other => is_within(path, other) or is_within(other, path))
+  @only is some(chosen) and not chosen.any(other => overlaps(path, other))
+}
+
+// Notes what each term reads, in the rules of the value at `path`. Its components are the fields
+// from `start` on.
+fn Survey.note_ties(edit self, path: Str, start: Int, rules: [Rule]) {
+  if not @is_explaining or @only is not none or rules.is_empty() { return }
+
+  components = @fields[start..].map(field => field.place.field[..])
+  if components.size <= 1 { return }
+  for rule in rules {
+    for term in rule.terms {
+      @ties.push(Tie { start, paths: paths_read(term.reads, path, components) })
+    }
+  }
 }
 
 // Records why the value at `path` breaks its own rules. Its components are the fields from `start`
@@ -173,7 +187,9 @@ fn Survey.refuse(
   claim @refusals.size >= old @refusals.size + if broken is none { 0 } else { 1 }
 
   trial = Survey { stage: @stage, accuracy: @accuracy, is_explaining: true }
-  var inquiry = Inquiry { path, rules, fields: @fields[start..], ideals: @ideals, trial }
+  @note_ties(path, start, rules)
+  ties = @ties[@ties.partition_point(tie => tie.start < start)..]
+  var inquiry = Inquiry { path, rules, fields: @fields[start..], ideals: @ideals, ties, trial }
   if @is_explaining and @only is none {
     @refusals.append(inquiry.refusals(broken, attempt))
   } else if broken is some(at) {
@@ -435,13 +451,16 @@ every wrapper of Stage is Stage {
 
   fn snapped(self, path: Str, edit survey: Survey) -> Self? {
     start = survey.fields.size
-    rebuilt(self, path, edit survey) catch unbuilt {
+    built = rebuilt(self, path, edit survey) catch unbuilt {
       survey.refuse(path, start, rules, unbuilt.rule, (edit trial) => {
         _ = rebuilt(self, path, edit trial)
       })
 
       return none
     }
+
+    survey.note_ties(path, start, rules)
+    built
   }
 
   fn rebuilt(ideal: Self, path: Str, edit survey: Survey) -> Self fails Unbuilt {
@@ -481,13 +500,16 @@ every record of Stage is Stage {
     if survey.passes_over(path) { return self }
 
     start = survey.fields.size
-    rebuilt(self, path, edit survey) catch unbuilt {
+    built = rebuilt(self, path, edit survey) catch unbuilt {
       survey.refuse(path, start, rules, unbuilt.rule, (edit trial) => {
         _ = rebuilt(self, path, edit trial)
       })
 
       return none
     }
+
+    survey.note_ties(path, start, rules)
+    built
   }
 
   fn rebuilt(ideal: Self, path: Str, edit survey: Survey) -> Self fails Unbuilt {
