@@ -23,7 +23,7 @@ pub fn places_at_fault(suspects: [Suspect], path: Str, trial: fn([Text]) -> Verd
   search.clear_in_turn(in_trial_order(suspects), trial)
   while search.clear_groups(trial) {}
 
-  var places = search.culprits(trial)
+  var places = search.culprits(suspects, trial)
 
   // There are too many to tell which of a list's items only had to match, so the list stands in.
   if places.size > max_combined {
@@ -48,8 +48,8 @@ fn in_trial_order(suspects: [Suspect]) -> List<List<Text>> {
 
   var batches = List<List<Text>>()
   while not waiting.is_empty() {
-    next = waiting.find_where(batch => not waiting.any(other => batch[0].overtakes(other[0])))
-    var batch = waiting.remove(next else panic("the one in front overtakes none"))
+    next = waiting.find_where(batch => waiting.count(other => batch[0].reaches(other[0])) <= 1)
+    var batch = waiting.remove(next else panic("the batch in front only reaches itself"))
 
     // If a batch has to be split, an earlier field stays below a later one.
     if batch[0].snapped > batch[0].ideal { batch.reverse() }
@@ -59,12 +59,11 @@ fn in_trial_order(suspects: [Suspect]) -> List<List<Text>> {
   batches
 }
 
-// Whether snapping this one alone takes it to or past another, though it's still behind once both
-// are.
-fn Suspect.overtakes(self, other: Suspect) -> Bool {
-  if @ideal == @snapped or (@ideal == other.ideal and @snapped == other.snapped) { return false }
-  @ideal <= other.ideal <= @snapped <= other.snapped
-    or @ideal >= other.ideal >= @snapped >= other.snapped
+// Whether snapping this one alone takes it to or past the other, which is ahead or level both
+// before and after they're snapped.
+fn Suspect.reaches(self, other: Suspect) -> Bool {
+  if @snapped > @ideal { return @ideal <= other.ideal <= @snapped <= other.snapped }
+  @snapped < @ideal and @ideal >= other.ideal >= @snapped >= other.snapped
 }
 
 // The condition holds with all of the `cleared` suspects snapped.
@@ -100,11 +99,25 @@ fn Search.clear_groups(edit self, trial: fn([Text]) -> Verdict) -> Bool {
   has_found
 }
 
-// The suspects that are left and break the condition alone, unless snapping some of them together
-// mends it. With `r1 == r2 and r2 < high`, r1 breaks it alone, but only because r2 isn't snapped.
-fn Search.culprits(self, trial: fn([Text]) -> Verdict) -> List<Text> {
-  breakers = @left().filter(suspect => @breaks_alone(suspect, trial))
-  harmless = groups_of(breakers).filter(group => group.size > 1 and trial(group) is :holds)
+// The suspects that are left and break the condition alone, unless snapping others with them mends
+// it. With `r1 == r2 and r2 < high`, r1 breaks it alone, but only because r2 isn't snapped. The
+// same goes for one that only passes a cleared suspect.
+fn Search.culprits(self, suspects: [Suspect], trial: fn([Text]) -> Verdict) -> List<Text> {
+  var breakers = List<Text>()
+  for suspect in suspects {
+    if @cleared.has(suspect.path) or not @breaks_alone(suspect.path, trial) { continue }
+
+    ahead = suspects
+      .filter(other => suspect.reaches(other) and @cleared.has(other.path))
+      .map(other => other.path)
+    if ahead.is_empty() or trial(ahead + [copy suspect.path]) is not :holds {
+      breakers.push(suspect.path)
+    }
+  }
+
+  left = @left()
+  partners = if left.size <= max_combined { left } else { breakers }
+  harmless = groups_of(partners).filter(group => group.size > 1 and trial(group) is :holds)
   breakers.filter(breaker => not harmless.any(group => group.has(breaker)))
 }
 

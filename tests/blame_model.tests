@@ -107,3 +107,65 @@ test "a refusal names just the items that are out of range" (row: [Bool; 8], res
 
   expect refused_fields(stage) == expected
 }
+
+type Shape = free | capped | equal | below | at_most | summed
+
+fn has_shape(shape: Shape, a: F64, b: F64) -> Bool {
+  match shape {
+    :free => true
+    :capped => a <= 5_000.0
+    :equal => a == b
+    :below => a < b
+    :at_most => a <= b
+    :summed => a + b <= 9_900.0
+  }
+}
+
+data Triple { ohms: [Ohms<E24>; 3], first: Shape, second: Shape }
+
+fn Triple.fits(self) -> Bool {
+  has_shape(@first, F64(@ohms[0]), F64(@ohms[1]))
+    and has_shape(@second, F64(@ohms[2]), F64(@ohms[1]))
+}
+
+data Triples { items: List<Triple> } where items.all(item => item.fits())
+
+const close: [Ohms<E24>] = [4_650, 4_700, 4_750, 4_850, 4_950, 5_000, 5_200]
+
+// The triple with the components whose bits are set snapped.
+fn Triple.mixed(self, bits: Int) -> Triple {
+  var mixed = self
+  for at in 0..3 {
+    if bits & (1 << at) != 0 {
+      mixed.ohms[at] = if @ohms[at] < 4_900 { 4_700 } else { 5_100 }
+    }
+  }
+
+  mixed
+}
+
+test "a field is named just if it can't be snapped, whichever others are" {
+  (first, second) = (each(Shape.all), each(Shape.all))
+  fine = Triple { ohms: [1_010, 1_010, 1_010], first: :equal, second: :equal }
+  for a in close {
+    for b in close {
+      for c in close {
+        triple = Triple { ohms: [a, b, c], first, second }
+        if not triple.fits() { continue }
+
+        fitting = List.filled_by(8, bits => bits).filter(bits => triple.mixed(bits).fits())
+        stuck = [0, 1, 2].filter(at => fitting.all(bits => bits & (1 << at) == 0))
+        expected: List<Text> = if fitting.has(7) {
+          []
+        } else if stuck.is_empty() {
+          ["items[1].ohms"]
+        } else {
+          stuck.map(at => "items[1].ohms[{at}]")
+        }
+
+        expect ("{triple}", refused_fields(Triples { items: [fine, triple] }))
+          == ("{triple}", expected)
+      }
+    }
+  }
+}
