@@ -80,12 +80,16 @@ fn Search.clear(edit self, paths: [Text], trial: fn([Text]) -> Verdict) -> Bool 
 
 // Clears each suspect that it can, in order. Most are usually fine, so it tries many at once, and
 // only splits a batch if it has to.
-fn Search.clear_in_turn(edit self, batches: [List<Text>], trial: fn([Text]) -> Verdict) {
-  paths = batches.flat_map(batch => batch)
-  if @clear(paths, trial) or paths.size <= 1 { return }
-  if batches.size == 1 { return @clear_in_turn(paths.map(path => [copy path]), trial) }
-  @clear_in_turn(batches[..batches.size / 2], trial)
-  @clear_in_turn(batches[batches.size / 2..], trial)
+fn Search.clear_in_turn(edit self, take batches: List<List<Text>>, trial: fn([Text]) -> Verdict) {
+  var runs: List<List<List<Text>>> = [batches]
+  while runs.pop() is some(run) {
+    paths = run.flat_map(batch => batch)
+    if @clear(paths, trial) or paths.size <= 1 { continue }
+
+    var earlier: List<List<Text>> = if run.size > 1 { run } else { paths.map(path => [copy path]) }
+    runs.push(earlier.split_off(earlier.size / 2))
+    runs.push(earlier)
+  }
 }
 
 // Clears those that are only fine together, as with `r1 == r2`. Returns whether it found any.

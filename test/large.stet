@@ -9,6 +9,9 @@ data Bank { taps: List<Ohms<E24>> where it.all(tap => tap <= 5_000) }
 data Ladder { sections: List<Section>, load: Ohms<E24> } where load <= 5_000, sections.size > 0
 data Chain { r: Ohms<E24>, next: Box<Chain>? } where r <= 5_000
 
+// Each link's first condition ties it to the next, and so to all of the rest.
+data Rising { r: Ohms<E24>, next: Box<Rising>? } where r <= (next?.r else 1e6), r <= 5_000
+
 // Its banks take many trials, and none of those has to go through the rest.
 data Beside<Rest> { rest: Rest, banks: [List<Ohms<E24>>; 8] }
   where fits(banks[0]),
@@ -41,6 +44,13 @@ fn main() {
   var chain = Chain { r: 4_950, next: none }
   for _ in 1..4_000 { chain = Chain { r: 1_010, next: Box.of(chain) } }
   check(chain, parts: 0, refusals: 1)
+
+  var rising = Rising { r: 4_950, next: none }
+  for _ in 1..2_000 { rising = Rising { r: 1_010, next: Box.of(rising) } }
+  check(rising, parts: 0, refusals: 1)
+
+  by_name = Map.of_pairs(List.filled_by(count, at => ("U{at}.in[0]", high[at])))
+  check(by_name, parts: 0, refusals: count)
 
   bank = List.filled(8, Ohms<E24>(4_950)) + List.filled(92, Ohms<E24>(1_010))
   banks = [bank, bank, bank, bank, bank, bank, bank, bank]
