@@ -1,9 +1,12 @@
 // Paths to the values in a stage, such as "ladder.sections[2].shunt". The stage's own is empty.
 
 // The parts of a tuple or a case may have no names, and then go by their positions.
-pub fn part_path(path: Str, name: Str, index: Int) -> Text {
-  step: Text = if name == "" { "{index}" } else { name }
-  if path == "" { step } else { "{path}.{step}" }
+pub inline fn part_path(path: Str, name: Str, index: Int) -> Text {
+  if name == "" {
+    return if path == "" { "{index}" } else { "{path}.{index}" }
+  }
+
+  if path == "" { name } else { "{path}.{name}" }
 }
 
 const plain_bytes = ascii_set_where(byte => byte is not '.' | '[' | ']' | '%')

@@ -61,7 +61,7 @@ pub trait Stage: Copy reads, builds {
 
 // What has been found in one stage so far.
 type Survey {
-  stage: Text,
+  stage: Str,
   accuracy: Accuracy? = none,
   // Whether the stage is known to be refused, and this is finding out why (see blame.stet). Such a
   // survey has to take paths apart, so the keys in them are escaped.
@@ -124,14 +124,10 @@ fn Survey.snap(edit self, path: Str, kind: Kind, series: Series, ideal: F64) -> 
 
   if @only is some(chosen) and not is_chosen(path, chosen) { return ideal }
 
-  if @is_explaining and @only is none { @ideals[path] = ideal }
-  selection = if @only is none or @accuracy is none {
-    select(kind, series, ideal, @accuracy)
+  selection = if @is_explaining {
+    @select_to_explain(path, kind, series, ideal)
   } else {
-    @remembered.get_or_insert_by(
-      (kind, series, ideal.bits()),
-      () => select(kind, series, ideal, @accuracy),
-    )
+    select(kind, series, ideal, @accuracy)
   }
 
   place = Place { stage: @stage, field: path }
@@ -153,6 +149,24 @@ fn Survey.snap(edit self, path: Str, kind: Kind, series: Series, ideal: F64) -> 
   none
 }
 
+// Selects as usual, and keeps what a later trial will need.
+fn Survey.select_to_explain(
+  edit self,
+  path: Str,
+  kind: Kind,
+  series: Series,
+  ideal: F64,
+) -> Selection {
+  claim if @only is none { identical(result, select(kind, series, ideal, @accuracy)) }
+
+  if @only is none { @ideals[path] = ideal }
+  if @only is none or @accuracy is none { return select(kind, series, ideal, @accuracy) }
+  @remembered.get_or_insert_by(
+    (kind, series, ideal.bits()),
+    () => select(kind, series, ideal, @accuracy),
+  )
+}
+
 // Whether this is a trial that snaps nothing in the value at `path`, which can then stay as it is.
 fn Survey.passes_over(self, path: Str) -> Bool {
   @only is some(chosen) and not chosen.any(other => overlaps(path, other))
@@ -161,7 +175,7 @@ fn Survey.passes_over(self, path: Str) -> Bool {
 // Notes what each term reads, in the rules of the value at `path`. Its components are the fields
 // from `start` on.
 fn Survey.note_ties(edit self, path: Str, start: Int, rules: [Rule]) {
-  if not @is_explaining or @only is not none or rules.is_empty() { return }
+  if @only is not none or rules.is_empty() { return }
 
   components = @fields[start..].map(field => field.place.field[..])
   if components.size <= 1 { return }
@@ -187,7 +201,7 @@ fn Survey.refuse(
   claim @refusals.size >= old @refusals.size + if broken is none { 0 } else { 1 }
 
   trial = Survey { stage: @stage, accuracy: @accuracy, is_explaining: true }
-  @note_ties(path, start, rules)
+  if @is_explaining { @note_ties(path, start, rules) }
   ties = @ties[@ties.partition_point(tie => tie.start < start)..]
   var inquiry = Inquiry { path, rules, fields: @fields[start..], ideals: @ideals, ties, trial }
   if @is_explaining and @only is none {
@@ -459,7 +473,7 @@ every wrapper of Stage is Stage {
       return none
     }
 
-    survey.note_ties(path, start, rules)
+    if survey.is_explaining { survey.note_ties(path, start, rules) }
     built
   }
 
@@ -508,7 +522,7 @@ every record of Stage is Stage {
       return none
     }
 
-    survey.note_ties(path, start, rules)
+    if survey.is_explaining { survey.note_ties(path, start, rules) }
     built
   }
 
