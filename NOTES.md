@@ -29,9 +29,8 @@ None.
 - A component with no `where` has no limits, and a series goes on through every decade.
 - A stage's refusals are reported together. But one call needn't report them all: a condition may only be reported once the other refusals on the fields that it reads are mended, or on the fields that those have to match. That includes a field that misses its accuracy.
 - A condition on a record is refused at each component that breaks it alone, however deeply that's nested, unless snapping others with it mends that. Any other fault is refused at the innermost value that breaks the condition alone, or else at the one that holds all the components in question. A value isn't refused for a condition if something inside it is.
-- A condition that goes through a list, an array or a Map is refused at each item that breaks it alone. It's refused at the list if the value that it names has over 100 components, or if more than 8 components are at fault alone. A range on the item's own type is always refused at the item.
-- To find what's at fault, conditions are also tested with just some components snapped. Components that terms tie together are snapped as one, unless they include a fault or number over 100. Otherwise, those that aren't at fault keep their order where that's possible, and of two equal ones the earlier field stays lower.
-- A condition's terms are what it joins with `and`, outside any brackets. One with an `or`, an `is`, a quote or a brace is a single term.
+- A condition that goes through a list, an array or a Map is refused at each item that breaks it alone, within the limits that README.md gives.
+- When components with equal ideal values have to be snapped apart to find a fault, the earlier field is kept below the later one where that's possible.
 - A refusal quotes the condition's message if it has one, and otherwise its source.
 - A condition could read a skipped field if it names that field, or uses the whole of a value that holds one, as a helper, a method or `all` does. That stops the build, whether or not it really reads the field.
 - Resistors come before capacitors, each by rising value, and then from the coarsest series to the finest. Stages are listed in the order that they were added.

@@ -110,6 +110,29 @@ The copy is an ordinary sheet, so you can move it again. A stage that you add to
 - **Components can be at any depth,** in records, tuples, lists, arrays, a Map's values, optionals and variants. A place then looks like `ladder.sections[2].shunt`.
 - **A record that can't be read stops your build.** Unless it's a `data` record, it needs the line `MyStage is partsheet.Stage { may read, build }`. Add `skip name` there for a field of a type that the package doesn't know, such as a Set. That field needs a default, and mustn't hold a component. A condition that could read it stops your build too, since it couldn't be tested. So does asking for that stage as built, since the field would lose its value.
 
+### Where a stage is refused
+A refusal names each component that breaks a condition whichever others are snapped. If a fault can't be pinned on one, as when a section's R and C only miss their target together, it names the innermost value that holds the parts in question. That may be a list's item, a record, a list or the stage itself. The place is wider than that in these cases:
+- **A long list stands in for its items,** if the value that the condition names has over 100 components, or if more than 8 components are at fault under that one condition. A range on the item's own type is always refused at the item.
+- **A value that has to match something else** may be refused along with it, at what holds them both. So with `where r1 == r2` on a section, a limit that's written on the whole list is refused at the section, and not at its `r1`.
+
+With more than 8 components at fault under one condition, not every combination is tried. Outside a list, one that only has to match the others may then be named too.
+
+### Helpers that can panic
+To find what's at fault in a refused stage, the package tests your conditions with some components snapped and others still ideal. That matters if a helper panics unless its arguments are related, as `spread(low, high)` might unless `low <= high`. It never happens for a stage that's accepted.
+
+A condition's *terms* are what it joins with `and`, outside any brackets. Two terms are *tied* if they read the same component, in one record or in several. A term that names other data inside a field, such as `band.limit` or `taps.size`, counts as reading all of that field.
+
+A helper whose arguments are components of the condition's own record is safe, unless its term reads a component that's at fault, or is tied to one that does, directly or through up to 100 other components. So `spread(low, high) <= 2.0 and load <= 5_000` is safe when the load is out of range. **These can't always be made safe:**
+- A helper whose own argument is at fault, as in `spread(low, high) <= 2.0 and high <= 5_000`. Only snapping its arguments apart tells which of them to name.
+- A helper whose term also reads a fault, or is tied to one. That includes a method on the whole record, an `all` over a list, and a condition with an `or`, an `is`, a quote or a brace, which counts as one term. The package keeps the good components in order where it can, but knows of no other relation.
+
+For those, **state what the helper relies on as a condition of its own, and put it first.** The helper is then only called if that holds.
+
+```stet
+data Band { low: Ohms<E24>, high: Ohms<E24> }
+  where low <= high, spread(low, high) <= 2.0 and high <= 5_000
+```
+
 ### Calls
 | Call | What it does |
 |-|-|
@@ -150,10 +173,11 @@ An ideal value or a percentage counts as the decimal that the standard library p
 **Only tested:**
 - That the float which a range is tested on, or which comes back in a stage as built or from `to_float()`, is the part's value or the pair's sum.
 - That the tables of series follow the IEC 60063 formula and its known exceptions.
-- What a refusal says: its place, its reason and its condition. That includes naming every field that's at fault and no other, and giving the same refusals for a stage as built. NOTES.md has the exceptions, and REVIEWS.md has three cases that name the wrong place.
+- What a refusal says: its place, its reason and its condition. That includes naming every field that's at fault and no other, and giving the same refusals for a stage as built. It also includes that the place is one which your stage has, whatever its fields and keys are called. "Where a stage is refused" has the limits.
+- That finding what's at fault doesn't make a helper panic, within the limits above.
 - The places that a pair's two parts are listed under, such as `first (c1 1/2)`.
 - The order of the lines, and all that's printed: the table with its quantities, and the pairs' lines, before and after a move.
-- That your build stops for a record that can't be read, for a condition that could read a skipped field, or for asking for a stage with a skipped field as built.
+- That your build stops for a record that can't be read, for a condition that could read a skipped field, whatever the fields are called, or for asking for a stage with a skipped field as built.
 - That very long stages stay fast, as do ten thousand paired fields, and moving a very long sheet.
 
 The sheet that you moved is unchanged because `moved_up` only reads it, which the compiler enforces.

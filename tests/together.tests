@@ -107,3 +107,24 @@ data Squeezed { r1: R, r2: R, high: R } where r1 == r2 and r2 < high
 test "a field isn't blamed for matching one that breaks a condition with a third" {
   expect refused_places(Squeezed { r1: 4_650, r2: 4_650, high: each(R(4_720), R(4_790)) }) == ["s"]
 }
+
+data Matched { r1: R, r2: R } where r1 == r2
+data Chain { sections: List<Matched> } where sections.all(s => s.r1 <= 5_000)
+
+test "a field that can't be snapped without its partner is refused at their item" {
+  (fine, high) = (Matched { r1: 1_010, r2: 1_010 }, Matched { r1: 4_950, r2: 4_950 })
+  expect refused_places(Chain { sections: [fine, high, fine] }) == ["s.sections[1]"]
+}
+
+data Stereo { left: List<R>, right: List<R> }
+
+fn Stereo.fits(self) -> Bool { @left.all(r => r <= 5_000) and @right.all(r => r <= 5_000) }
+
+data Amplifier { two: Stereo } where two.fits()
+
+test "a list stands in if the value that the condition names has over 100 components" {
+  (count, place) = each((50, "s.two.left[3]"), (51, "s.two.left"))
+  right = List.filled(count, R(1_000))
+  left = List.filled_by(count, at => if at == 3 { R(4_950) } else { R(1_000) })
+  expect refused_places(Amplifier { two: Stereo { left, right } }) == [place]
+}
