@@ -1,7 +1,7 @@
 # Notes
 
 ## Open questions
-None.
+- **Should a refusal's place depend on whether a component snaps to exactly 1 Ω or 1 F?** It can today, if the same condition reads a list of over 100 components. The search for faults sorts such a list as if it were a component of value 1. So one stage is refused as a whole, while the same stage with every value a thousand times larger is refused at a field. The stage is refused either way. Giving the list no value would be simpler, but would change those answers, so it's kept.
 
 ## Rules that must always hold
 1. Every value on my sheet can be bought: it belongs to the series that its field names, and to the one that it's listed under if it has been moved. That goes for both parts of a pair.

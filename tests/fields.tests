@@ -1,4 +1,4 @@
-import partsheet { E3, E6, E12, E24, E48, E96, E192, Farads, Ohms, Sheet }
+import partsheet { E3, E6, E12, E24, E48, E96, E192, Farads, Ohms, Sheet, as_built }
 import ./helpers { outcome, summary }
 
 type Resistor = Ohms<E24> where 1_040 <= it <= 5_000
@@ -72,6 +72,15 @@ test "a range's own ends are allowed only if it includes them" {
     == ["s.c: snaps to {part}, out of range (keep it between the two)"]
 }
 
+data Computed { c: Farads<E12> where it >= 2.2 * 1e-9 }
+data WrittenOut { c: Farads<E12> where it >= 2.2e-9 }
+
+test "a range's end doesn't allow for a float's error" {
+  expect outcome(WrittenOut { c: 2.3e-9 }) == ["1 × 2.2 nF E12: s.c"]
+  expect outcome(Computed { c: 2.3e-9 })
+    == ["s.c: snaps to 2.2 nF E12, out of range (it >= 2.2 * 1e-9)"]
+}
+
 const kilo = 1e3
 
 data Narrowed { r: Resistor where it >= 2.25 * kilo }
@@ -84,7 +93,27 @@ test "a narrowed type keeps both of its ranges" {
     == ["s.r: snaps to 5.1 kΩ E24, out of range (1_040 <= it <= 5_000)"]
 }
 
+data Section { r: Ohms<E24> }
+type Audio = Section where it.r <= 5_000
+
+fn design() -> Audio { Audio(Section { r: 4_950 }) }
+
+test "a stage keeps its narrowed range in a `var` that names its type" {
+  var stage: Audio = design()
+  expect outcome(stage) == ["s.r: snaps to 5.1 kΩ E24, out of range (it.r <= 5_000)"]
+  stage = Audio(Section { r: 4_750 })
+  expect outcome(stage) == ["1 × 4.7 kΩ E24: s.r"]
+}
+
 data Unbounded { r: Ohms<E24> }
+data Finite { r: Ohms<E24> where it <= 1.79e308 }
+
+test "a part that's beyond a float's range is ordered, and counts as an infinity" {
+  expect outcome(Unbounded { r: 1.78e308 }) == ["1 × 180e306 Ω E24: s.r"]
+  expect F64(as_built("s", Unbounded { r: 1.78e308 }).r) == F64.infinity()
+  expect outcome(Finite { r: 1.78e308 })
+    == ["s.r: snaps to 180e306 Ω E24, out of range (it <= 1.79e308)"]
+}
 
 test "a value that no series comes near is refused" {
   ideal = each(0.0, -4_700.0, F64.nan(), F64.infinity())

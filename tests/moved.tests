@@ -103,6 +103,28 @@ test "either part of a pair moves, even if the other can't" {
   ]
 }
 
+data Bank { taps: List<Ohms<E12>> }
+
+test "a pair that one move leaves alone can be split by the next" {
+  var sheet = Sheet.new()
+  sheet.add_within("s", Bank { taps: [5_700] }, 1.0)
+  expect "{sheet}".lines()[1..] == [
+    "  1  resistor  1.8 kΩ  E12     s (taps[0] 2/2)",
+    "  1  resistor  3.9 kΩ  E12     s (taps[0] 1/2)",
+    "",
+    "s.taps[0]: 3.9 kΩ + 1.8 kΩ in series",
+  ]
+
+  moved = sheet.moved_up(:resistor, :e96)
+  expect "{moved}" == "{sheet}"
+  expect "{moved.moved_up(:resistor, :e192)}".lines()[1..] == [
+    "  1  resistor  1.8 kΩ  E192    s (taps[0] 2/2)",
+    "  1  resistor  3.9 kΩ  E12     s (taps[0] 1/2)",
+    "",
+    "s.taps[0]: 3.9 kΩ + 1.8 kΩ in series",
+  ]
+}
+
 test "pairs are listed once each, in the order that they were added, through several moves" {
   var sheet = Sheet.new()
   sheet.add_within("trim", Farads<E12>(2e-9), 1.0)

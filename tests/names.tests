@@ -1,5 +1,5 @@
 // A refusal names the right place, whatever a stage's fields and keys are called.
-import partsheet { E24, Ohms }
+import partsheet { E24, Ohms, Refused, Sheet }
 import ./helpers { outcome, refusals, refused_places }
 
 type R = Ohms<E24>
@@ -94,6 +94,30 @@ data Capped { taps: Map<Text, R> } where taps.values().all(r => r <= 5_000)
 test "an entry that breaks a condition alone is refused under its own key" {
   expect refusals(Capped { taps: Map.of_pairs([("U1.in", R(1_000)), ("U1.out", R(4_950))]) })
     == ["s.taps[U1.out]: snaps to 5.1 kΩ E24, out of range (taps.values().all(r => r <= 5_000))"]
+}
+
+test "a % in a stage's name or a key is left as it is" {
+  var sheet = Sheet.new(), refused = List<Text>()
+  sheet.add("a%2Eb", Capped { taps: Map.of_pairs([("50%", R(1_010)), ("%2E", R(2_010))]) })
+  expect "{sheet}".lines()[1..] == [
+    "  1  resistor   1 kΩ  E24     a%2Eb (taps[50%])",
+    "  1  resistor   2 kΩ  E24     a%2Eb (taps[%2E])",
+  ]
+
+  high = Capped { taps: Map.of_pairs([("50%", R(1_010)), ("%2E", R(4_950))]) }
+  sheet.add("a%2Eb", high) catch e { refused = e.refusals.map(refusal => "{refusal.place}") }
+  expect refused == ["a%2Eb.taps[%2E]"]
+}
+
+test "a pair is listed under its key as it prints" {
+  var sheet = Sheet.new()
+  sheet.add_within("s", Capped { taps: Map.of_pairs([("U1.in", R(4_990))]) }, 1.0)
+  expect "{sheet}".lines()[1..] == [
+    "  1  resistor   680 Ω  E24     s (taps[U1.in] 2/2)",
+    "  1  resistor  4.3 kΩ  E24     s (taps[U1.in] 1/2)",
+    "",
+    "s.taps[U1.in]: 4.3 kΩ + 680 Ω in series",
+  ]
 }
 
 data Tap { r: R, spares: List<R> }

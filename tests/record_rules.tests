@@ -46,6 +46,13 @@ test "a condition that only breaks when both fields snap is refused at the recor
     == ["s: the snapped values break a condition (low < high)"]
 }
 
+data Worded { r1: Ohms<E24>, r2: Ohms<E24> } where r1 < r2, "keep r1 below r2"
+
+test "such a refusal quotes the condition's message" {
+  expect outcome(Worded { r1: 4_650, r2: 4_750 })
+    == ["s: the snapped values break a condition (keep r1 below r2)"]
+}
+
 data Bank { taps: List<Ohms<E24>> where it.all(tap => tap <= 5_000) }
 
 test "a condition on a whole list is refused at the item that breaks it" {

@@ -108,3 +108,21 @@ Reviewed is Stage {
 test "a record can lend its private fields, and skip one that can't be read" {
   expect outcome(Reviewed { r: 1_000, reviewers: Set.of(["Ann"]) }) == ["1 × 1 kΩ E24: s.r"]
 }
+
+table Range | shunt: Ohms<E24> {
+  low       | 2_200
+  high      | 4_700
+}
+
+data Switched { r: Ohms<E24>, range: Range }
+type Spared { r: Ohms<E24>, spare: Ohms<E24> = 100 }
+
+Spared is Stage {
+  may read, build
+  skip spare
+}
+
+test "a resistor in a table's column or a skipped field isn't ordered" {
+  expect outcome(Switched { r: 1_010, range: :low }) == ["1 × 1 kΩ E24: s.r"]
+  expect outcome(Spared { r: 1_010, spare: 2_200 }) == ["1 × 1 kΩ E24: s.r"]
+}

@@ -128,3 +128,14 @@ test "a list stands in if the value that the condition names has over 100 compon
   left = List.filled_by(count, at => if at == 3 { R(4_950) } else { R(1_000) })
   expect refused_places(Amplifier { two: Stereo { left, right } }) == [place]
 }
+
+data Summed { taps: List<R>, r: R, other: R, limit: F64 }
+  where taps.sum(tap => F64(tap)) + F64(r) + F64(other) <= limit
+
+// The sum breaks its limit if just r is snapped, but not if the list is too. See NOTES.md.
+test "a long list only counts as a neighbor of a component that snaps to 1" {
+  (scale, place) = each((1.0, "s"), (1e3, "s.r"))
+  taps = List.filled(100, R(scale)) + [R(1.03 * scale)]
+  stage = Summed { taps, r: R(0.97 * scale), other: R(1.98 * scale), limit: 103.99 * scale }
+  expect refused_places(stage) == [place]
+}
