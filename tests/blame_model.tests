@@ -1,12 +1,7 @@
 // Draws stages whose conditions each read several components, and checks that the refusals name
 // just the ones that are out of range.
-import partsheet { E24, Ohms, Sheet, Stage }
-
-fn refused_fields(stage: any Stage) -> List<Text> {
-  var sheet = Sheet.new()
-  sheet.add("s", stage) catch e { return e.refusals.map(refusal => refusal.place.field) }
-  []
-}
+import partsheet { E24, Ohms }
+import ./helpers { refused_places }
 
 type Relation = unrelated | pair | triple | double | rising | below_sum
 
@@ -42,7 +37,8 @@ const values: [(Ohms<E24>, Ohms<E24>)] = [
 test "a refusal names just the fields that are out of range" {
   relation = each(Relation.all)
   (a, b) = (each(values[1], values[4]), each(values[1], values[4]))
-  expected = [("a", a), ("b", b)].filter(((_, value)) => value.1 > 5_000).map(((name, _)) => name)
+  expected =
+    [("s.a", a), ("s.b", b)].filter(((_, value)) => value.1 > 5_000).map(((name, _)) => name)
   for x in values {
     for y in values {
       for z in values {
@@ -52,7 +48,7 @@ test "a refusal names just the fields that are out of range" {
         }
 
         stage = Tangled { relation, x: x.0, a: a.0, y: y.0, b: b.0, z: z.0 }
-        expect refused_fields(stage).join(" ") == expected.join(" ")
+        expect refused_places(stage).join(" ") == expected.join(" ")
       }
     }
   }
@@ -91,21 +87,21 @@ test "a refusal names just the items that are out of range" (row: [Bool; 8], res
 
   var expected = List<Text>()
   for at, is_high in row {
-    if is_high { expected.push("row[{at}]") }
+    if is_high { expected.push("s.row[{at}]") }
   }
 
   limited = [
-    (0, "pairs[0].2"),
-    (1, "pairs[1].2"),
-    (4, "array[2]"),
-    (5, "bands[low]"),
-    (7, "taps[-1]"),
+    (0, "s.pairs[0].2"),
+    (1, "s.pairs[1].2"),
+    (4, "s.array[2]"),
+    (5, "s.bands[low]"),
+    (7, "s.taps[-1]"),
   ]
   for (at, place) in limited {
     if rest[at] { expected.push(place) }
   }
 
-  expect refused_fields(stage) == expected
+  expect refused_places(stage) == expected
 }
 
 type Shape = free | capped | equal | below | at_most | summed
@@ -158,12 +154,12 @@ test "a field is named just if it can't be snapped, whichever others are" {
         expected: List<Text> = if fitting.has(7) {
           []
         } else if stuck.is_empty() {
-          ["items[1].ohms"]
+          ["s.items[1].ohms"]
         } else {
-          stuck.map(at => "items[1].ohms[{at}]")
+          stuck.map(at => "s.items[1].ohms[{at}]")
         }
 
-        expect ("{triple}", refused_fields(Triples { items: [fine, triple] }))
+        expect ("{triple}", refused_places(Triples { items: [fine, triple] }))
           == ("{triple}", expected)
       }
     }

@@ -1,5 +1,5 @@
 // Adds stages and moves parts in any order, and compares each sheet with a plain model that's
-// written from the ticket and rule 1. The model is a list of the parts to solder.
+// written from the README's rules for a move. The model is a list of the parts to solder.
 import partsheet { E3, E6, E12, E24, E48, E96, E192, Farads, Kind, Ohms, Series, Sheet, Stage }
 import random
 import ./helpers { summary }

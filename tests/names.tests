@@ -1,5 +1,5 @@
 // A refusal names the right place, whatever a stage's fields and keys are called.
-import partsheet { E24, Ohms, Refused, Sheet }
+import partsheet { E24, Ohms, Sheet }
 import ./helpers { outcome, refusals, refused_places }
 
 type R = Ohms<E24>

@@ -1,11 +1,6 @@
 // Ranges that are written on a record, about a component further inside it.
 import partsheet { E12, E24, Farads, Ohms, Stage }
-import ./helpers { outcome }
-
-// The refusal of 4_950 Ω.
-fn too_high(place: Str, condition: Str) -> Text {
-  "{place}: snaps to 5.1 kΩ E24, out of range ({condition})"
-}
+import ./helpers { outcome, too_high }
 
 data Inner { r: Ohms<E24>, c: Farads<E12> where it <= 4.6e-9 = 1.01e-9 }
 data Outer { a: Inner, b: Inner } where a.r <= 5_000, b.r <= 5_000

@@ -1,5 +1,5 @@
 import partsheet { E12, E24, Farads, Ohms }
-import ./helpers { outcome }
+import ./helpers { outcome, refused_places }
 
 data Listed { r: Ohms<E24>, c: Farads<E12> } where 1_000 <= r <= 5_000, c <= 4.6e-9
 
@@ -69,7 +69,7 @@ test "a list stands in for its items if it's long, or if many of them break its 
     ["s.taps"]
   }
 
-  expect outcome(Bank { taps }).map(refusal => "{refusal.cut(':').0}") == places
+  expect refused_places(Bank { taps }) == places
 }
 
 data Total { taps: List<Ohms<E24>> } where taps.sum(tap => F64(tap)) <= 10_100.0
@@ -104,6 +104,6 @@ test "every field that breaks one condition is refused, however many there are" 
   high: Three = (4_950, 4_950, 4_950)
   places = ["s.a.0", "s.a.1", "s.a.2", "s.b.0", "s.b.1", "s.b.2", "s.c.0", "s.c.1", "s.c.2"]
   (last, count) = each((Ohms<E24>(1_010), 8), (Ohms<E24>(4_950), 9))
-  refusals = outcome(Nine { a: high, b: high, c: (4_950, 4_950, last) })
-  expect refusals.map(refusal => refusal.cut(':').0) == places[..count]
+  stage = Nine { a: high, b: high, c: (4_950, 4_950, last) }
+  expect refused_places(stage).join(" ") == places[..count].join(" ")
 }

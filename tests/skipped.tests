@@ -1,7 +1,7 @@
 // Conditions that can't read a skipped field, though there's one nearby. They have to build, and be
 // tested. test/skipped.sh has those that have to stop the build.
 import partsheet { E24, Ohms, Stage }
-import ./helpers { outcome, outcome_within }
+import ./helpers { outcome, too_high }
 
 type Reviewed { r: Ohms<E24>, reviewers: Set<Text> where it.size <= 2 = Set() } where r >= 100
   claim @r <= 1e6
@@ -38,11 +38,18 @@ const places: [Str] = [
 
 test "a range may reach past a skipped field" {
   expect outcome(holder(1_010)) == ["6 × 1 kΩ E24: {places.join(" ")}"]
-  expect outcome(holder(4_950)).map(refusal => refusal.cut(':').0) == places
+  expect outcome(holder(4_950)) == [
+    too_high("s.own.r", "it.r <= 5_000"),
+    too_high("s.pair.0.r", "pair.0.r <= 5_000"),
+    too_high("s.pair.1", "pair.1 <= 5_000"),
+    too_high("s.row[0].r", "row[0].r <= 5_000"),
+    too_high("s.trim.r", "(trim?.r else 1_000) <= 5_000"),
+    too_high("s.chain.first.r", "chain.first.r <= 5_000"),
+  ]
 }
 
 test "a stage with a skipped field can be added with an accuracy" {
-  expect outcome_within(Reviewed { r: 4_990, reviewers: Set.of(["Ann"]) }, 1.0)
+  expect outcome(Reviewed { r: 4_990, reviewers: Set.of(["Ann"]) }, 1.0)
     == ["1 × 680 Ω E24: s.r 2/2", "1 × 4.3 kΩ E24: s.r 1/2"]
 }
 
@@ -82,7 +89,9 @@ data Trimmed { plain: Trim, narrow: Trim where it.value <= 5_000, out: Output }
 
 test "a range may be on a field named `value`, beside a skipped one" {
   trim = Trim { value: 4_950, limit: 5_000 }
-  refusals = outcome(Trimmed { plain: trim, narrow: trim, out: Output(trim) })
-  expect refusals.map(refusal => refusal.cut(':').0).sorted()
-    == ["s.narrow.value", "s.out.value", "s.plain.value"]
+  expect outcome(Trimmed { plain: trim, narrow: trim, out: Output(trim) }).sorted() == [
+    too_high("s.narrow.value", "it.value <= 5_000"),
+    too_high("s.out.value", "out.value.value <= 5_000"),
+    too_high("s.plain.value", "plain.value <= 5_000"),
+  ]
 }

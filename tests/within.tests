@@ -1,32 +1,32 @@
 // Stages that are added with an accuracy.
 import partsheet { AccuracyRefused, E3, E12, E24, E192, Farads, Ohms, Sheet }
-import ./helpers { outcome, outcome_within }
+import ./helpers { outcome }
 
 data Capacitor { c: Farads<E12> }
 data Resistor<S> { r: Ohms<S> }
 
 test "a field gets one part if that's within the accuracy, and otherwise a pair" {
-  expect outcome_within(Capacitor { c: 1.25e-9 }, 4.0) == ["1 × 1.2 nF E12: s.c"]
-  expect outcome_within(Capacitor { c: 1.25e-9 }, 3.9)
+  expect outcome(Capacitor { c: 1.25e-9 }, 4.0) == ["1 × 1.2 nF E12: s.c"]
+  expect outcome(Capacitor { c: 1.25e-9 }, 3.9)
     == ["1 × 47 pF E12: s.c 2/2", "1 × 1.2 nF E12: s.c 1/2"]
 }
 
 test "an accuracy may be zero" {
-  expect outcome_within(Resistor<E12> { r: 3_000 }, 0.0) == ["2 × 1.5 kΩ E12: s.r 1/2 s.r 2/2"]
-  expect outcome_within(Resistor<E12> { r: 3_300 }, 0.0) == ["1 × 3.3 kΩ E12: s.r"]
+  expect outcome(Resistor<E12> { r: 3_000 }, 0.0) == ["2 × 1.5 kΩ E12: s.r 1/2 s.r 2/2"]
+  expect outcome(Resistor<E12> { r: 3_300 }, 0.0) == ["1 × 3.3 kΩ E12: s.r"]
 }
 
 test "a negative, infinite or NaN accuracy is refused, even with no components" {
   percent = each(-1.0, F64.nan(), F64.infinity(), -F64.infinity())
   expected: List<Text> = ["s: the accuracy {percent}% isn't a finite number, zero or more"]
-  expect outcome_within(Resistor<E12> { r: 3_000 }, percent) == expected
-  expect outcome_within(List<Capacitor>(), percent) == expected
+  expect outcome(Resistor<E12> { r: 3_000 }, percent) == expected
+  expect outcome(List<Capacitor>(), percent) == expected
 }
 
 test "a tie goes to the lower sum, and then to the most nearly equal pair" {
-  expect outcome_within(Resistor<E24> { r: 4_990 }, 1.0)
+  expect outcome(Resistor<E24> { r: 4_990 }, 1.0)
     == ["1 × 680 Ω E24: s.r 2/2", "1 × 4.3 kΩ E24: s.r 1/2"]
-  expect outcome_within(Resistor<E24> { r: 4_998 }, 1.0)
+  expect outcome(Resistor<E24> { r: 4_998 }, 1.0)
     == ["1 × 2 kΩ E24: s.r 2/2", "1 × 3 kΩ E24: s.r 1/2"]
 }
 
@@ -34,33 +34,32 @@ data Rumble { r: Ohms<E24> where 10e3 <= it <= 50e3 }
 
 test "a range doesn't turn a part that's within the accuracy into a pair" {
   stage = Rumble { r: 49_735.9 }
-  expect outcome_within(stage, 3.0)
-    == ["s.r: snaps to 51 kΩ E24, out of range (10e3 <= it <= 50e3)"]
-  expect outcome_within(stage, 3.0) == outcome(stage)
+  expect outcome(stage, 3.0) == ["s.r: snaps to 51 kΩ E24, out of range (10e3 <= it <= 50e3)"]
+  expect outcome(stage, 3.0) == outcome(stage)
 }
 
 data AtMost { c: Farads<E12> where it <= 4.3e-9 }
 data AtLeast { c: Farads<E12> where it >= 4.3e-9 }
 
 test "a range is tested on a pair's sum as written out, and not on its parts" {
-  expect outcome_within(Rumble { r: 49_735.9 }, 1.0)
+  expect outcome(Rumble { r: 49_735.9 }, 1.0)
     == ["1 × 2.7 kΩ E24: s.r 2/2", "1 × 47 kΩ E24: s.r 1/2"]
 
   expected: List<Text> = ["1 × 1 nF E12: s.c 2/2", "1 × 3.3 nF E12: s.c 1/2"]
-  expect outcome_within(AtMost { c: 4.3e-9 }, 1.0) == expected
-  expect outcome_within(AtLeast { c: 4.3e-9 }, 1.0) == expected
+  expect outcome(AtMost { c: 4.3e-9 }, 1.0) == expected
+  expect outcome(AtLeast { c: 4.3e-9 }, 1.0) == expected
 }
 
 data Below { r: Ohms<E24> where it < 5_000 }
 data Outer { a: Resistor<E24>, b: Resistor<E24> } where a.r < 5_000 and b.r < 5_000
 
 test "a pair that's out of range is refused with both parts, and no second best is tried" {
-  expect outcome_within(Below { r: 4_998 }, 1.0)
+  expect outcome(Below { r: 4_998 }, 1.0)
     == ["s.r: snaps to 3 kΩ + 2 kΩ E24, out of range (it < 5_000)"]
 }
 
 test "a field whose pair is in range isn't blamed, though its nearest member isn't" {
-  expect outcome_within(Outer { a: Resistor { r: 4_990 }, b: Resistor { r: 4_998 } }, 1.0)
+  expect outcome(Outer { a: Resistor { r: 4_990 }, b: Resistor { r: 4_998 } }, 1.0)
     == ["s.b.r: snaps to 3 kΩ + 2 kΩ E24, out of range (a.r < 5_000 and b.r < 5_000)"]
 }
 
@@ -68,14 +67,15 @@ data Bank { taps: List<Ohms<E24>> where it.all(tap => tap < 5_000) }
 
 test "a pair is one component of a list that's refused item by item" {
   taps = List.filled(99, Ohms<E24>(4_990)) + [Ohms<E24>(4_998)]
-  expect outcome_within(Bank { taps }, 1.0).map(refusal => "{refusal.cut(':').0}") == ["s.taps[99]"]
+  expect outcome(Bank { taps }, 1.0)
+    == ["s.taps[99]: snaps to 3 kΩ + 2 kΩ E24, out of range (it.all(tap => tap < 5_000))"]
 }
 
 data Tapped { r: Ohms<E24>, taps: List<Ohms<E3>> }
 
 test "a field that no pair is near enough to is refused, with its nearest member and pair" {
   stage = Tapped { r: 1_005, taps: [1_000, 7_000] }
-  expect outcome_within(stage, 0.1) == [
+  expect outcome(stage, 0.1) == [
     "s.r: neither 1 kΩ E24 nor 910 Ω + 91 Ω E24 is within 0.1%",
     "s.taps[1]: neither 4.7 kΩ E3 nor 4.7 kΩ + 2.2 kΩ E3 is within 0.1%",
   ]
@@ -92,7 +92,7 @@ test "a field that no pair is near enough to is refused, with its nearest member
 data Mixed { zero: Ohms<E24>, far: Ohms<E3> where it >= 7_000, high: Ohms<E24> } where high < 5_000
 
 test "refusals of every kind come together, and a field has just one" {
-  expect outcome_within(Mixed { zero: 0, far: 7_000, high: 4_998 }, 1.0) == [
+  expect outcome(Mixed { zero: 0, far: 7_000, high: 4_998 }, 1.0) == [
     "s.zero: 0 isn't a positive, finite value",
     "s.far: neither 4.7 kΩ E3 nor 4.7 kΩ + 2.2 kΩ E3 is within 1%",
     "s.high: snaps to 3 kΩ + 2 kΩ E24, out of range (high < 5_000)",
@@ -103,6 +103,6 @@ data Rising { low: Ohms<E3>, high: Ohms<E192> } where F64(low) <= F64(high)
 
 test "a condition that reads an inaccurate field waits until that's mended" {
   // 6.98 kΩ is below the ideal of `low`, but not below anything that it would be built from.
-  expect outcome_within(Rising { low: 7_000, high: 7_010 }, 1.0)
+  expect outcome(Rising { low: 7_000, high: 7_010 }, 1.0)
     == ["s.low: neither 4.7 kΩ E3 nor 4.7 kΩ + 2.2 kΩ E3 is within 1%"]
 }

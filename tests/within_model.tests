@@ -1,5 +1,5 @@
-// Compares stages at an accuracy with a plain model that's written from the ticket. It counts in
-// whole milliohms or femtofarads, and in hundredths of a percent.
+// Compares stages at an accuracy with a plain model that's written from the README's rules for
+// accuracy. It counts in whole milliohms or femtofarads, and in hundredths of a percent.
 import partsheet {
   AccuracyRefusal, E3, E12, E24, Farads, Ohms, Part, Series, Sheet, as_built_within,
 }
