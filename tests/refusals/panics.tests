@@ -1,7 +1,7 @@
-// Conditions whose helpers panic unless their arguments are related in some way. That's so of both
-// the ideal and the snapped values, so finding what's at fault mustn't mix the two.
+// Finding what's at fault mustn't make a condition panic. These call functions that panic unless
+// their arguments are related, which the ideal values are and the snapped ones are, but not a mix.
 import partsheet { E24, E96, Ohms }
-import ./helpers { outcome, refusals, refused_places }
+import ../helpers { outcome, refusals, refused_places }
 
 type R = Ohms<E24>
 type Ratio = F64 where it >= 1.0
@@ -87,17 +87,4 @@ data Guarded { low: R, high: R } where low <= high, spread(low, high) <= 2.0 and
 
 test "a helper is safe even from a fault in its arguments, if what it relies on comes first" {
   expect refused_places(Guarded { low: R(each(4_650.0, 4_950.0)), high: 5_000 }) == ["s.high"]
-}
-
-fn both_fit(a: R, b: R) -> Bool { a <= 5_000 and b <= 5_000 }
-
-data Both { a: R, b: R } where both_fit(a, b)
-data Either { ends: (R, R), on: Bool = true } where ends.0 <= 5_000 and on or on and ends.1 <= 5_000
-
-test "each of a helper's arguments is still named if it's at fault" {
-  expect refused_places(Both { a: 4_950, b: R(each(4_950.0, 5_000.0)) }) == ["s.a", "s.b"]
-}
-
-test "the two sides of an `or` aren't taken for separate terms" {
-  expect refused_places(Either { ends: (4_950, 4_950) }) == ["s.ends"]
 }

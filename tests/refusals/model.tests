@@ -1,7 +1,7 @@
-// Draws stages whose conditions each read several components, and checks that the refusals name
-// just the ones that are out of range.
+// Tries many stages whose conditions each read several components, and compares the places of their
+// refusals with plain models of what's at fault.
 import partsheet { E24, Ohms }
-import ./helpers { refused_places }
+import ../helpers { refused_places }
 
 type Relation = unrelated | pair | triple | double | rising | below_sum
 

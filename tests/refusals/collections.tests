@@ -1,8 +1,43 @@
-// Conditions that tie several components together. A refusal mustn't name the ones that are fine.
+// Conditions that go through a list or a Map. They're refused at the item that's at fault, or
+// inside it, unless the whole collection has to stand in.
 import partsheet { E12, E24, Farads, Ohms }
-import ./helpers { refusals, refused_places }
+import ../helpers { outcome, refusals, refused_places, too_high }
 
 type R = Ohms<E24>
+
+data Bank { taps: List<R> where it.all(tap => tap <= 5_000) }
+
+test "a condition on a whole list is refused at the item that breaks it" {
+  expect outcome(Bank { taps: [1_000, 4_950] })
+    == ["s.taps[1]: snaps to 5.1 kΩ E24, out of range (it.all(tap => tap <= 5_000))"]
+}
+
+data Total { taps: List<R> } where taps.sum(tap => F64(tap)) <= 10_100.0
+
+test "a list is refused if its items only break a condition together" {
+  expect outcome(Total { taps: [4_950, 4_950] })
+    == ["s.taps: the snapped values break a condition (taps.sum(tap => F64(tap)) <= 10_100.0)"]
+}
+
+data Inner { r: R, c: Farads<E12> where it <= 4.6e-9 = 1.01e-9 }
+
+fn fits(inner: Inner) -> Bool { inner.r <= 5_000 }
+
+data Banks { x: List<Inner>, y: List<Inner> } where x.all(fits), y.all(fits)
+
+test "each item that breaks a condition on all of its list is refused" {
+  (fine, high) = (Inner { r: 1_010 }, Inner { r: 4_950 })
+  expect outcome(Banks { x: [fine, high], y: [high] })
+    == [too_high("s.x[1].r", "x.all(fits)"), too_high("s.y[0].r", "y.all(fits)")]
+}
+
+data Tapped { taps: Map<Text, R> } where taps.has("low") and taps["low"] <= 5_000
+
+test "a range on a Map's entry is refused at that entry" {
+  taps: Map<Text, R> = Map.of_pairs([("low", R(4_950)), ("high", R(4_950))])
+  expect outcome(Tapped { taps })
+    == [too_high("s.taps[low]", "taps.has(\"low\") and taps[\"low\"] <= 5_000")]
+}
 
 data Rc { r: R, c: Farads<E12>, tau: F64 }
 
@@ -21,13 +56,6 @@ test "the section that's off its target is refused, and no other" {
   expect refusals(Filter { sections: [first, second] })
     == ["s.sections[{at}]: the snapped values break a condition (sections.all(on_target))"]
   expect refusals(Filter { sections: [lucky] }).is_empty()
-}
-
-data Mixed { r1: R, r2: R, low: R, high: R } where r1 == r2 and low < high
-
-test "fields that still match aren't blamed for others that break a condition together" {
-  expect refusals(Mixed { r1: 1_010, r2: 1_010, low: 4_650, high: 4_750 })
-    == ["s: the snapped values break a condition (r1 == r2 and low < high)"]
 }
 
 type Drawn = exact | lucky | off | bad_r | bad_c | bad_both
@@ -59,61 +87,24 @@ test "each section is refused for its own faults, whatever is beside it" (
   expect refused_places(Filter { sections }) == expected
 }
 
-data Span { low: R, high: R }
-data Side { r: R, load: R, span: Span }
-data Sides { left: Side, right: Side }
-
-fn Side.fits(self) -> Bool { @load <= 5_000 and @span.low < @span.high }
-fn Sides.fit(self) -> Bool { @left.fits() and @left.r == @right.r and @right.fits() }
-
-// The source of one of these says which fields go together, and the other's doesn't.
-data ByMethod { sides: Sides } where sides.fit()
-
-data WrittenOut { sides: Sides }
-  where sides.left.load <= 5_000
-    and sides.left.span.low < sides.left.span.high
-    and sides.left.r == sides.right.r
-    and sides.right.load <= 5_000
-    and sides.right.span.low < sides.right.span.high
-
-// Adds the places that are at fault in it to `expected`.
-fn side(name: Str, r: R, edit expected: List<Text>) -> Side {
-  (is_high, is_narrow) = (each(false, true), each(false, true))
-  if is_high { expected.push("s.sides.{name}.load") }
-  if is_narrow { expected.push("s.sides.{name}.span") }
-  span = Span { low: 4_650, high: if is_narrow { 4_750 } else { 4_950 } }
-  Side { r, load: if is_high { 4_950 } else { 1_010 }, span }
-}
-
-test "each fault is refused at the innermost value that holds it, and a match isn't one" {
-  r = R(each(1_000.0, 1_010.0, 4_650.0, 4_950.0))
-  var expected = List<Text>()
-  sides = Sides { left: side("left", r, edit expected), right: side("right", r, edit expected) }
-  expect refused_places(ByMethod { sides }) == expected
-  expect refused_places(WrittenOut { sides }) == expected
-}
-
-data Budget { left: Span, right: Span, limit: F64 }
-  where F64(left.low + left.high + right.low + right.high) <= limit
-
-test "a fault that takes several values isn't pinned on one of them" {
-  span = Span { low: 5_060, high: 5_060 }
-  expect refused_places(Budget { left: span, right: span, limit: each(20_330.0, 20_370.0) })
-    == ["s"]
-}
-
-data Squeezed { r1: R, r2: R, high: R } where r1 == r2 and r2 < high
-
-test "a field isn't blamed for matching one that breaks a condition with a third" {
-  expect refused_places(Squeezed { r1: 4_650, r2: 4_650, high: each(R(4_720), R(4_790)) }) == ["s"]
-}
-
 data Matched { r1: R, r2: R } where r1 == r2
 data Chain { sections: List<Matched> } where sections.all(s => s.r1 <= 5_000)
 
 test "a field that can't be snapped without its partner is refused at their item" {
   (fine, high) = (Matched { r1: 1_010, r2: 1_010 }, Matched { r1: 4_950, r2: 4_950 })
   expect refused_places(Chain { sections: [fine, high, fine] }) == ["s.sections[1]"]
+}
+
+test "a list stands in for its items if it's long, or if many of them break its condition" {
+  (high, fine, is_itemized) = each((8, 92, true), (9, 0, false), (1, 100, false))
+  taps = List.filled(high, R(4_950)) + List.filled(fine, R(1_010))
+  places: List<Text> = if is_itemized {
+    List.filled_by(high, at => "s.taps[{at}]")
+  } else {
+    ["s.taps"]
+  }
+
+  expect refused_places(Bank { taps }) == places
 }
 
 data Stereo { left: List<R>, right: List<R> }

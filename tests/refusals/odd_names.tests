@@ -1,6 +1,6 @@
-// A refusal names the right place, whatever a stage's fields and keys are called.
+// A place is right, whatever a stage's fields and keys are called.
 import partsheet { E24, Ohms, Sheet }
-import ./helpers { outcome, refusals, refused_places }
+import ../helpers { outcome, refusals, refused_places }
 
 type R = Ohms<E24>
 
