@@ -383,18 +383,9 @@ u8 is Inert
 u16 is Inert
 u32 is Inert
 u64 is Inert
+every Decimal is Inert {}
 
 every Inert is Stage {
-  fn snapped(self, _path: Str, edit _survey: Survey) -> Self? { self }
-
-  fn skipped_field(_steps: [Text], edit _search: Search) -> Text? { none }
-
-  spec fn components(self, _stage: Str, _path: Str, _accuracy: Accuracy?) -> [Component] { [] }
-
-  spec fn as_built(self, _accuracy: Accuracy?) -> Self? { self }
-}
-
-every Decimal is Stage {
   fn snapped(self, _path: Str, edit _survey: Survey) -> Self? { self }
 
   fn skipped_field(_steps: [Text], edit _search: Search) -> Text? { none }
