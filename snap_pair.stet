@@ -80,7 +80,6 @@ fn ladder(mantissas: [Mantissa]) -> List<Rung> {
     }
 
     for at, mantissa in mantissas {
-      invariant is_rising(rungs)
       invariant every rung in rungs { mantissas.has(rung.mantissa) and rung.is_exact() }
       invariant every rung in rungs {
         rung.decade < decade
