@@ -155,8 +155,8 @@ fn is_chosen(path: Str, chosen: [Text]) -> Bool { chosen.any(outer => is_within(
 
 // The values that a rule may read, apart from the sound ones.
 fn Inquiry.paths_read(self, at: Int) -> List<Text> {
-  reads = @rule(at).terms.flat_map(term => term.reads)
-  paths_read(reads, @path, @fields.map(field => field.place.field[..]))
+  trails = @rule(at).terms.flat_map(term => term.trails)
+  paths_read(trails, @path, @fields.map(field => field.place.field[..]))
     .filter(path => not is_chosen(path, @sound))
 }
 

@@ -4,19 +4,17 @@ pub module
 
 must be proved
 
-part blame, built, meaning, skipped, stage
+part blame, built, meaning, stage
 
 import type_parts { Array, Each, Optional }
 import unicode
 import ./accuracy { Accuracy }
 import ./choice { Choice, Selection, is_near, select }
+import ./conditions { FieldLayout, Layout, Record, Rule, first_skipped_field, paths_read, rules_of }
 import ./culprits { Suspect, Verdict, max_itemized, places_at_fault }
 import ./move { is_move_of, parts_moved_up }
 import ./part
-import ./paths {
-  collection_path, escaped, is_within, overlaps, part_path, parts_named, paths_read, shared_path,
-  terms_of, unescaped,
-}
+import ./paths { collection_path, escaped, is_within, overlaps, part_path, shared_path, unescaped }
 import ./refusal
 import ./series
 import ./snap

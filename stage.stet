@@ -45,9 +45,8 @@ pub trait Stage: Copy reads, builds {
     }
     claim if survey.only is none { identical(result, @as_built(survey.accuracy)) }
 
-  // A skipped field that a condition could read, if it follows these steps from a value of this
-  // type and uses all that it finds there. The search also notes where that is.
-  internal skipped_field(steps: [Text], edit search: Search) -> Text? uses nothing
+  // What this type holds, which is how conditions.stet follows a condition through it.
+  internal layout() -> Layout uses nothing
 
   // Each component in this value, in order, with its place and what it's built from.
   internal spec components(self, stage: Str, path: Str, accuracy: Accuracy?) -> [Component]
@@ -58,6 +57,8 @@ pub trait Stage: Copy reads, builds {
 
   else "A `Stage` line for a record can lend its private fields, or `skip` one with no components."
 }
+
+fn layout_of<T: Stage>() -> Layout { T.layout() }
 
 // What has been found in one stage so far.
 type Survey {
@@ -181,7 +182,7 @@ fn Survey.note_ties(edit self, path: Str, start: Int, rules: [Rule]) {
   if components.size <= 1 { return }
   for rule in rules {
     for term in rule.terms {
-      @ties.push(Tie { start, paths: paths_read(term.reads, path, components) })
+      @ties.push(Tie { start, paths: paths_read(term.trails, path, components) })
     }
   }
 }
@@ -217,7 +218,7 @@ pub Ohms<S: NamesSeries> is Stage {
     Ohms<S>(try survey.snap(path, :resistor, S.series, F64(self)))
   }
 
-  fn skipped_field(_steps: [Text], edit _search: Search) -> Text? { none }
+  fn layout() -> Layout { :leaf }
 
   spec fn components(self, stage: Str, path: Str, accuracy: Accuracy?) -> [Component] {
     component(stage, path, :resistor, S.series, F64(self), accuracy)
@@ -233,7 +234,7 @@ pub Farads<S: NamesSeries> is Stage {
     Farads<S>(try survey.snap(path, :capacitor, S.series, F64(self)))
   }
 
-  fn skipped_field(_steps: [Text], edit _search: Search) -> Text? { none }
+  fn layout() -> Layout { :leaf }
 
   spec fn components(self, stage: Str, path: Str, accuracy: Accuracy?) -> [Component] {
     component(stage, path, :capacitor, S.series, F64(self), accuracy)
@@ -249,9 +250,7 @@ List<T: Stage> is Stage {
     snapped_items(self, path, edit survey)
   }
 
-  fn skipped_field(steps: [Text], edit search: Search) -> Text? {
-    T.skipped_field(try search.enter_items(steps), edit search)
-  }
+  fn layout() -> Layout { :collection(layout_of<T>) }
 
   spec fn components(self, stage: Str, path: Str, accuracy: Accuracy?) -> [Component] {
     item_components(self, stage, path, accuracy)
@@ -268,9 +267,7 @@ Array<T: Stage, n> is Stage {
     array
   }
 
-  fn skipped_field(steps: [Text], edit search: Search) -> Text? {
-    T.skipped_field(try search.enter_items(steps), edit search)
-  }
+  fn layout() -> Layout { :collection(layout_of<T>) }
 
   spec fn components(self, stage: Str, path: Str, accuracy: Accuracy?) -> [Component] {
     item_components(self, stage, path, accuracy)
@@ -338,9 +335,7 @@ Map<K: Key + Shown + Owned + Copy, V: Stage> is Stage {
     if accepted.size == @size { with_values(self, accepted) } else { none }
   }
 
-  fn skipped_field(steps: [Text], edit search: Search) -> Text? {
-    V.skipped_field(try search.enter_items(steps), edit search)
-  }
+  fn layout() -> Layout { :collection(layout_of<V>) }
 
   spec fn components(self, stage: Str, path: Str, accuracy: Accuracy?) -> [Component] {
     entry_components(self, @size, stage, path, accuracy)
@@ -388,7 +383,7 @@ every Decimal is Inert {}
 every Inert is Stage {
   fn snapped(self, _path: Str, edit _survey: Survey) -> Self? { self }
 
-  fn skipped_field(_steps: [Text], edit _search: Search) -> Text? { none }
+  fn layout() -> Layout { :leaf }
 
   spec fn components(self, _stage: Str, _path: Str, _accuracy: Accuracy?) -> [Component] { [] }
 
@@ -416,15 +411,13 @@ every variant of Stage is Stage {
     if is_whole { snapped } else { none }
   }
 
-  fn skipped_field(steps: [Text], edit search: Search) -> Text? {
-    if not search.seen.add(Self.facts.full_name + steps.join("")) { return none }
+  fn layout() -> Layout {
+    var values = List<fn() -> Layout>()
     for case in Self {
-      for _<F> in case {
-        if F.skipped_field(steps, edit search) is some(found) { return found }
-      }
+      for _<F> in case { values.push(layout_of<F>) }
     }
 
-    none
+    :variant(Self.facts.full_name, values)
   }
 
   spec fn components(self, stage: Str, path: Str, accuracy: Accuracy?) -> [Component] {
@@ -452,7 +445,7 @@ every variant of Stage is Stage {
 }
 
 every wrapper of Stage is Stage {
-  const rules: [Rule] = testable_rules<Self>(Self.facts.rules, [])
+  const rules: [Rule] = rules_of(Self.facts.rules, layout_of<Self>())
 
   fn snapped(self, path: Str, edit survey: Survey) -> Self? {
     start = survey.fields.size
@@ -478,13 +471,12 @@ every wrapper of Stage is Stage {
     }
   }
 
-  fn skipped_field(steps: [Text], edit search: Search) -> Text? {
-    if not search.seen.add(Self.facts.full_name + steps.join("")) { return none }
+  fn layout() -> Layout {
     for _<F> in Self {
-      return F.skipped_field(inner_steps(steps, Self.facts.rules), edit search)
+      return :wrapper(Self.facts.full_name, not Self.facts.rules.is_empty(), layout_of<F>)
     }
 
-    none
+    panic("a wrapper has one part")
   }
 
   spec fn components(self, stage: Str, path: Str, accuracy: Accuracy?) -> [Component] {
@@ -499,7 +491,7 @@ every wrapper of Stage is Stage {
 }
 
 every record of Stage is Stage {
-  const rules: [Rule] = testable_rules<Self>(Self.facts.rules, field_names<Self>())
+  const rules: [Rule] = rules_of(Self.facts.rules, layout_of<Self>())
 
   fn snapped(self, path: Str, edit survey: Survey) -> Self? {
     if survey.passes_over(path) { return self }
@@ -532,25 +524,21 @@ every record of Stage is Stage {
     }
   }
 
-  fn skipped_field(steps: [Text], edit search: Search) -> Text? {
-    if not search.seen.add(Self.facts.full_name + steps.join("")) { return none }
-    if steps.first() is some(step) {
-      if Self.facts.skipped.has(step[1..]) { return "{Self.facts.name}{step}" }
-      for field<F> in Self {
-        if step[1..] == part_path("", field.name, field.index) {
-          search.trail.push(step)
-          return F.skipped_field(steps[1..], edit search)
-        }
-      }
+  fn layout() -> Layout {
+    var fields = List<FieldLayout>()
+    for field<F> in Self {
+      fields.push(FieldLayout {
+        name: part_path("", field.name, field.index),
+        layout: layout_of<F>,
+      })
     }
 
-    // The steps don't lead to one field, so any of them could be read.
-    if Self.facts.skipped.first() is some(name) { return "{Self.facts.name}.{name}" }
-    for _<F> in Self {
-      if F.skipped_field([], edit search) is some(found) { return found }
-    }
-
-    none
+    :record(Record {
+      id: Self.facts.full_name,
+      name: Self.facts.name,
+      fields,
+      skipped: Self.facts.skipped,
+    })
   }
 
   spec fn components(self, stage: Str, path: Str, accuracy: Accuracy?) -> [Component] {
