@@ -4,7 +4,7 @@ pub module
 
 must be proved
 
-part blame, built, meaning, stage
+part blame, built, meaning, shapes, stage, units
 
 import type_parts { Array, Each, Optional }
 import unicode
