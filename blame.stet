@@ -7,22 +7,20 @@ part of partsheet
 
 // A record or a refined value that couldn't be built from its snapped parts.
 type Inquiry {
+  stage: Str,
   path: Str,
   rules: [Rule],
   // The components inside it.
-  fields: [Field],
+  components: [Snapped],
   // The ideal value of each of those, by its path.
   ideals: read Map<Text, F64>,
-  // What the terms of its rules read, after those of the values inside it.
+  // The ties of its own rules, and then all of its ties, including those of the values inside it.
+  own_ties: [Tie],
   ties: [Tie],
   // The values that are known not to be at fault, and which trials can therefore leave alone.
   sound: List<Text> = [],
-  // The survey that each trial uses in turn.
-  trial: Survey,
+  trial: Trial,
 }
-
-// The values that one term reads together. `start` is the first field of the value that it's on.
-data Tie { start: Int, paths: List<Text> }
 
 // Returns a refusal for each component that breaks one of the rules, in the order of the fields.
 // `broken` is the first rule that the snapped parts break together. It's none if a part was
@@ -30,7 +28,7 @@ data Tie { start: Int, paths: List<Text> }
 fn Inquiry.refusals(
   edit self,
   broken: Int?,
-  attempt: fn(edit Survey) fails Unbuilt,
+  attempt: fn(edit Trial) fails Unbuilt,
 ) -> List<AccuracyRefusal> {
   claim if broken is not none { not result.is_empty() }
 
@@ -41,21 +39,20 @@ fn Inquiry.refusals(
     if @verdict(at, @paths_read(at), attempt) is :breaks(_) { refusals.append(@blame(at, attempt)) }
   }
 
-  refusals.sort_by(refusal => @last_field_in(refusal.place.field) else @fields.size)
+  refusals.sort_by(refusal => @last_field_in(refusal.place.field) else @components.size)
   refusals
 }
 
 // Tries what each term reads, along with all that's tied to it, so that no term sees some of its
 // values snapped and others not. A helper may rely on something that's only true of such a whole,
 // such as `low <= high`, and panic otherwise.
-fn Inquiry.find_sound_values(edit self, attempt: fn(edit Survey) fails Unbuilt) {
+fn Inquiry.find_sound_values(edit self, attempt: fn(edit Trial) fails Unbuilt) {
   var tried = List<Text>()
-  term_count = @rules.sum(rule => rule.terms.size)
-  for tie in @ties.last_items(term_count) {
+  for tie in @own_ties {
     if tie.paths.all(path => is_chosen(path, tried)) { continue }
     group = @tied_to(tie.paths) else continue
     tried.extend(group)
-    @run_trial(group, attempt) catch _ { continue }
+    @trial.run(group, attempt) catch _ { continue }
     @sound.extend(group)
   }
 }
@@ -79,7 +76,7 @@ fn Inquiry.tied_to(self, paths: [Text]) -> List<Text>? {
 fn Inquiry.blame(
   edit self,
   at: Int,
-  attempt: fn(edit Survey) fails Unbuilt,
+  attempt: fn(edit Trial) fails Unbuilt,
 ) -> List<AccuracyRefusal> {
   claim not result.is_empty()
 
@@ -98,16 +95,16 @@ fn Inquiry.blame(
 fn Inquiry.suspects(self, at: Int) -> List<Suspect> {
   var suspects = Map<Text, Suspect>()
   for outer in @paths_read(at) {
-    is_long = @fields.count(field => is_within(field.place.field, outer)) > max_itemized
-    for field in @fields {
-      inner = field.place.field
+    is_long = @components.count(component => is_within(component.path, outer)) > max_itemized
+    for component in @components {
+      inner = component.path
       if not is_within(inner, outer) { continue }
 
       path: Str = if is_long { collection_path(inner, outer) } else { inner }
       _ = suspects.get_or_insert_by(path, () => {
         if path != inner { return Suspect { path } }
         ideal = @ideals.get(path) else panic("every component has an ideal value")
-        Suspect { path, ideal, snapped: field.choice.to_float() }
+        Suspect { path, ideal, snapped: component.choice.to_float() }
       })
     }
   }
@@ -122,13 +119,13 @@ fn Inquiry.verdict(
   edit self,
   at: Int,
   take paths: List<Text>,
-  attempt: fn(edit Survey) fails Unbuilt,
+  attempt: fn(edit Trial) fails Unbuilt,
 ) -> Verdict {
   var chosen = paths
   loop {
-    @run_trial(chosen, attempt) catch unbuilt {
+    @trial.run(chosen, attempt) catch unbuilt {
       in_the_way = match unbuilt.rule {
-        none => @trial.refusals.map(refusal => refusal.place.field)
+        none => copy @trial.refused
         some(first) if first < at => @paths_read(first)
         some(first) => return if first == at { :breaks(chosen) } else { :holds }
       }
@@ -143,36 +140,28 @@ fn Inquiry.verdict(
   }
 }
 
-fn Inquiry.run_trial(edit self, paths: [Text], attempt: fn(edit Survey) fails Unbuilt)
-    fails Unbuilt {
-  @trial.only = copy paths
-  @trial.fields.clear()
-  @trial.refusals.clear()
-  attempt(edit @trial)
-}
-
-fn is_chosen(path: Str, chosen: [Text]) -> Bool { chosen.any(outer => is_within(path, outer)) }
-
 // The values that a rule may read, apart from the sound ones.
 fn Inquiry.paths_read(self, at: Int) -> List<Text> {
   trails = @rule(at).terms.flat_map(term => term.trails)
-  paths_read(trails, @path, @fields.map(field => field.place.field[..]))
+  paths_read(trails, @path, @components.map(component => component.path[..]))
     .filter(path => not is_chosen(path, @sound))
 }
 
 fn Inquiry.refusal(self, path: Str, at: Int) -> AccuracyRefusal {
   condition = @rule(at).text
-  reason: AccuracyReason = match @fields.first_where(field => field.place.field == path)?.choice {
+  reason: AccuracyReason = match @components.first_where(
+    component => component.path == path
+  )?.choice {
     some(:single(part)) => :ordinary(:out_of_range(part, condition))
     some(:pair(pair)) => :pair_out_of_range(pair.value, condition)
     none => :ordinary(:broken_condition(condition))
   }
 
-  AccuracyRefusal { place: Place { stage: @trial.stage, field: path }, reason }
+  AccuracyRefusal { place: Place { stage: @stage, field: path }, reason }
 }
 
 fn Inquiry.last_field_in(self, path: Str) -> Int? {
-  @fields.find_last_where(field => is_within(field.place.field, path))
+  @components.find_last_where(component => is_within(component.path, path))
 }
 
 fn Inquiry.rule(self, at: Int) -> read Rule {

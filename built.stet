@@ -9,7 +9,7 @@ pub fn as_built<T: Stage>(name: Str, stage: T) -> T fails Refused {
   claim if succeeds { identical(some(result), stage.as_built(none)) }
   claim if fails Refused(refused) { not refused.refusals.is_empty() }
 
-  Survey { stage: name }.build(stage) catch refused { fail refused.into_ordinary() }
+  Survey { stage: name }.give_back(stage) catch refused { fail refused.into_ordinary() }
 }
 
 // The same for `Sheet.add_within`. A component that gets a pair holds its sum.
@@ -21,15 +21,15 @@ pub fn as_built_within<T: Stage>(name: Str, stage: T, percent: F64) -> T fails A
   claim if succeeds { identical(some(result), stage.as_built(wanted)) }
   claim if fails AccuracyRefused(refused) { not refused.refusals.is_empty() }
 
-  Survey.within(name, percent).build(stage)
+  Survey.within(name, percent).give_back(stage)
 }
 
-fn Survey.build<T: Stage>(take self, stage: T) -> T fails AccuracyRefused {
+fn Survey.give_back<T: Stage>(take self, stage: T) -> T fails AccuracyRefused {
   from stage
 
   _ = keeps_every_field<T>
   var survey = self
-  survey.read(stage) else fail AccuracyRefused { refusals: survey.refusals }
+  survey.read(stage)
 }
 
 // Naming this stops the build if a T could hold a skipped field, which would come back as its

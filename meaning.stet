@@ -70,20 +70,33 @@ spec fn entry_components<K: Key + Shown, V: Stage>(
     + map.value_at(last).components(stage, "{path}[{map.key_at(last)}]", accuracy)
 }
 
-// Whether this is the same survey after one more value, which has a refusal unless it's accepted.
-spec fn Survey.follows(self, before: Survey, is_accepted: Bool) -> Bool {
-  @stage == before.stage
-    and @accuracy == before.accuracy
-    and @only == before.only
-    and @is_explaining == before.is_explaining
-    and @refusals.size >= before.refusals.size
-    and is_accepted == (@refusals.size == before.refusals.size)
+// What the claims know of a reader. Each reader gives just the fields that it has.
+spec data Progress {
+  stage: Text = "",
+  accuracy: Accuracy?,
+  chosen: [Text] = [],
+  ordered: [Component] = [],
+  refusal_count: Int = 0,
 }
 
-// Whether just these fields have been found since `before`. They're thrown away if the stage is
-// already refused.
-spec fn Survey.adds(self, before: Survey, found: [Component]) -> Bool {
-  @only is not none or @is_explaining or listed(@fields) == listed(before.fields) + found
+// The name of the stage that it's reading, and the accuracy that's wanted.
+spec fn Reader.name(self) -> Str { @progress().stage }
+spec fn Reader.wanted(self) -> Accuracy? { @progress().accuracy }
+
+// Whether this is the same reader after one more value, which has a refusal unless it's accepted. A
+// reader that orders parts leaves the refusals to a diagnosis.
+spec fn Reader.follows(self, before: Self, is_accepted: Bool) -> Bool {
+  (now, then) = (@progress(), before.progress())
+  now.stage == then.stage
+    and now.accuracy == then.accuracy
+    and now.chosen == then.chosen
+    and now.refusal_count >= then.refusal_count
+    and (Self.orders_parts or is_accepted == (now.refusal_count == then.refusal_count))
+}
+
+// Whether just these components have been ordered since `before`, if this reader orders any.
+spec fn Reader.adds(self, before: Self, found: [Component]) -> Bool {
+  not Self.orders_parts or @progress().ordered == before.progress().ordered + found
 }
 
 spec fn built_value(kind: Kind, series: Series, ideal: F64, accuracy: Accuracy?) -> F64? {

@@ -4,7 +4,7 @@ pub module
 
 must be proved
 
-part blame, built, meaning, shapes, stage, units
+part blame, built, diagnosis, meaning, shapes, stage, survey, trial, units
 
 import type_parts { Array, Each, Optional }
 import unicode
@@ -59,8 +59,8 @@ pub fn Sheet.add(edit self, name: Str, stage: any Stage) fails Refused {
   claim @split_pairs == old @split_pairs
 
   var survey = Survey { stage: name }
-  is_accepted = survey.read(stage) is not none
-  @add_survey(survey, is_accepted) catch refused { fail refused.into_ordinary() }
+  _ = survey.read(stage) catch refused { fail refused.into_ordinary() }
+  @fields.append(survey.fields)
 }
 
 // Like `add`, but each component has to be within `percent` of its ideal value. One whose nearest
@@ -81,17 +81,7 @@ pub fn Sheet.add_within(edit self, name: Str, stage: any Stage, percent: F64)
   claim @split_pairs == old @split_pairs
 
   var survey = Survey.within(name, percent)
-  is_accepted = survey.read(stage) is not none
-  @add_survey(survey, is_accepted)
-}
-
-fn Sheet.add_survey(edit self, take survey: Survey, is_accepted: Bool) fails AccuracyRefused {
-  claim fails == not (old survey).refusals.is_empty()
-  claim if succeeds { is_accepted }
-  claim @fields == if succeeds { old @fields + (old survey).fields } else { old @fields }
-
-  if not survey.refusals.is_empty() { fail AccuracyRefused { refusals: survey.refusals } }
-  if not is_accepted { panic("a stage that isn't accepted has a refusal") }
+  _ = survey.read(stage)
   @fields.append(survey.fields)
 }
 

@@ -5,8 +5,8 @@
 part of partsheet
 
 List<T: Stage> is Stage {
-  fn snapped(self, path: Str, edit survey: Survey) -> List<T>? {
-    snapped_items(self, path, edit survey)
+  fn snapped<R: Reader>(self, path: Str, edit reader: R) -> List<T>? {
+    snapped_items(self, path, edit reader)
   }
 
   fn layout() -> Layout { :collection(layout_of<T>) }
@@ -19,8 +19,8 @@ List<T: Stage> is Stage {
 }
 
 Array<T: Stage, n> is Stage {
-  fn snapped(self, path: Str, edit survey: Survey) -> [T; n]? {
-    items = try snapped_items(self, path, edit survey)
+  fn snapped<R: Reader>(self, path: Str, edit reader: R) -> [T; n]? {
+    items = try snapped_items(self, path, edit reader)
     var array = copy self
     for at in 0..n { array[at] = items[at] }
     array
@@ -40,55 +40,48 @@ Array<T: Stage, n> is Stage {
   }
 }
 
-fn snapped_items<T: Stage>(items: [T], path: Str, edit survey: Survey) -> List<T>? {
+fn snapped_items<T: Stage, R: Reader>(items: [T], path: Str, edit reader: R) -> List<T>? {
   from items
-  claim survey.follows(old survey, result is not none)
+  claim reader.follows(old reader, result is not none)
   claim if result is not none {
-    survey.adds(old survey, item_components(items, survey.stage, path, survey.accuracy))
+    reader.adds(old reader, item_components(items, reader.name(), path, reader.wanted()))
   }
 
-  claim if survey.only is none { identical(result, items_as_built(items, survey.accuracy)) }
+  claim if R.snaps_all { identical(result, items_as_built(items, reader.wanted())) }
 
-  if survey.passes_over(path) { return copy items }
+  if reader.passes_over(path) { return copy items }
 
   var accepted = List<T>()
   for at, item in items {
-    // An item is missing exactly when there's a new refusal.
-    invariant accepted.size <= at and survey.follows(old survey, accepted.size == at)
+    // An item is missing exactly when one has been turned down.
+    invariant accepted.size <= at and reader.follows(old reader, accepted.size == at)
     invariant if accepted.size == at {
-      survey.adds(old survey, item_components(items[..at], survey.stage, path, survey.accuracy))
+      reader.adds(old reader, item_components(items[..at], reader.name(), path, reader.wanted()))
     }
 
-    invariant if survey.only is none { is_built_so_far(accepted, items[..at], survey.accuracy) }
+    invariant if R.snaps_all { is_built_so_far(accepted, items[..at], reader.wanted()) }
 
-    if item.snapped("{path}[{at}]", edit survey) is some(snapped) { accepted.push(snapped) }
+    if item.snapped("{path}[{at}]", edit reader) is some(snapped) { accepted.push(snapped) }
   }
 
   if accepted.size == items.size { accepted } else { none }
 }
 
 Map<K: Key + Shown + Owned + Copy, V: Stage> is Stage {
-  fn snapped(self, path: Str, edit survey: Survey) -> Map<K, V>? {
-    if survey.passes_over(path) { return self }
+  fn snapped<R: Reader>(self, path: Str, edit reader: R) -> Map<K, V>? {
+    if reader.passes_over(path) { return self }
 
     var accepted = List<V>()
     for at in 0..@size {
-      invariant accepted.size <= at and survey.follows(old survey, accepted.size == at)
+      invariant accepted.size <= at and reader.follows(old reader, accepted.size == at)
       invariant if accepted.size == at {
-        survey.adds(old survey, entry_components(self, at, survey.stage, path, survey.accuracy))
+        reader.adds(old reader, entry_components(self, at, reader.name(), path, reader.wanted()))
       }
 
-      invariant if survey.only is none {
-        is_built_so_far(accepted, @values()[..at], survey.accuracy)
-      }
+      invariant if R.snaps_all { is_built_so_far(accepted, @values()[..at], reader.wanted()) }
 
-      inner = if survey.is_explaining {
-        "{path}[{escaped("{@key_at(at)}")}]"
-      } else {
-        "{path}[{@key_at(at)}]"
-      }
-
-      if @value_at(at).snapped(inner, edit survey) is some(snapped) { accepted.push(snapped) }
+      inner = R.entry_path(path, @key_at(at))
+      if @value_at(at).snapped(inner, edit reader) is some(snapped) { accepted.push(snapped) }
     }
 
     if accepted.size == @size { with_values(self, accepted) } else { none }
@@ -140,7 +133,7 @@ u64 is Inert
 every Decimal is Inert {}
 
 every Inert is Stage {
-  fn snapped(self, _path: Str, edit _survey: Survey) -> Self? { self }
+  fn snapped<R: Reader>(self, _path: Str, edit _reader: R) -> Self? { self }
 
   fn layout() -> Layout { :leaf }
 
@@ -151,15 +144,15 @@ every Inert is Stage {
 
 // Only the case that a value has is read, so an optional component counts only if it's there.
 every variant of Stage is Stage {
-  fn snapped(self, path: Str, edit survey: Survey) -> Self? {
-    if survey.passes_over(path) { return self }
+  fn snapped<R: Reader>(self, path: Str, edit reader: R) -> Self? {
+    if reader.passes_over(path) { return self }
 
     var is_whole = true
     snapped = match self {
       for case(values) => case {
         for value => {
           inner: Text = if case.size == 1 { path } else { part_path(path, value.name, value.index) }
-          values[value].snapped(inner, edit survey) else {
+          values[value].snapped(inner, edit reader) else {
             is_whole = false
             copy values[value]
           }
@@ -203,28 +196,25 @@ every variant of Stage is Stage {
   }
 }
 
+// A block is for one shape, so a wrapper and a record each have to hand the reader their own
+// `rebuilt`.
 every wrapper of Stage is Stage {
   const rules: [Rule] = rules_of(Self.facts.rules, layout_of<Self>())
 
-  fn snapped(self, path: Str, edit survey: Survey) -> Self? {
-    start = survey.fields.size
-    built = rebuilt(self, path, edit survey) catch unbuilt {
-      survey.refuse(path, start, rules, unbuilt.rule, (edit trial) => {
-        _ = rebuilt(self, path, edit trial)
-      })
-
-      return none
-    }
-
-    if survey.is_explaining { survey.note_ties(path, start, rules) }
-    built
+  fn snapped<R: Reader>(self, path: Str, edit reader: R) -> Self? {
+    reader.build(
+      path,
+      rules,
+      (edit same) => rebuilt(self, path, edit same),
+      (edit trial) => rebuilt(self, path, edit trial),
+    )
   }
 
-  fn rebuilt(ideal: Self, path: Str, edit survey: Survey) -> Self fails Unbuilt {
+  fn rebuilt<R: Reader>(ideal: Self, path: Str, edit reader: R) -> Self fails Unbuilt {
     from ideal
 
     Self {
-      for inner => ideal[inner].snapped(path, edit survey) else fail Unbuilt { rule: none }
+      for inner => ideal[inner].snapped(path, edit reader) else fail Unbuilt { rule: none }
     } catch type_parts.Unmet(unmet) {
       fail Unbuilt { rule: unmet.rule }
     }
@@ -252,28 +242,23 @@ every wrapper of Stage is Stage {
 every record of Stage is Stage {
   const rules: [Rule] = rules_of(Self.facts.rules, layout_of<Self>())
 
-  fn snapped(self, path: Str, edit survey: Survey) -> Self? {
-    if survey.passes_over(path) { return self }
+  fn snapped<R: Reader>(self, path: Str, edit reader: R) -> Self? {
+    if reader.passes_over(path) { return self }
 
-    start = survey.fields.size
-    built = rebuilt(self, path, edit survey) catch unbuilt {
-      survey.refuse(path, start, rules, unbuilt.rule, (edit trial) => {
-        _ = rebuilt(self, path, edit trial)
-      })
-
-      return none
-    }
-
-    if survey.is_explaining { survey.note_ties(path, start, rules) }
-    built
+    reader.build(
+      path,
+      rules,
+      (edit same) => rebuilt(self, path, edit same),
+      (edit trial) => rebuilt(self, path, edit trial),
+    )
   }
 
-  fn rebuilt(ideal: Self, path: Str, edit survey: Survey) -> Self fails Unbuilt {
+  fn rebuilt<R: Reader>(ideal: Self, path: Str, edit reader: R) -> Self fails Unbuilt {
     from ideal
 
     // Every field is visited before any is given up on, so that all the refusals are reported.
     fields = Each<Self, Optional> {
-      for field => ideal[field].snapped(part_path(path, field.name, field.index), edit survey)
+      for field => ideal[field].snapped(part_path(path, field.name, field.index), edit reader)
     }
 
     Self {

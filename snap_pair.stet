@@ -67,7 +67,8 @@ fn Rung.member(self, exponent: Int) -> Standard {
 
 // The members in all five decades, rising.
 fn ladder(mantissas: [Mantissa]) -> List<Rung> {
-  proved require mantissas.is_sorted()
+  // The limit shows that the rungs fit in a list. A Reader's claims need to know that this returns.
+  proved require mantissas.is_sorted(), mantissas.size <= 192
   claim is_rising(result)
   claim every rung in result { mantissas.has(rung.mantissa) and rung.is_exact() }
   claim has_every_rung(result, mantissas)

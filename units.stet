@@ -30,8 +30,8 @@ E96 is NamesSeries { series = :e96 }
 E192 is NamesSeries { series = :e192 }
 
 pub Ohms<S: NamesSeries> is Stage {
-  fn snapped(self, path: Str, edit survey: Survey) -> Ohms<S>? {
-    Ohms<S>(try survey.snap(path, :resistor, S.series, F64(self)))
+  fn snapped<R: Reader>(self, path: Str, edit reader: R) -> Ohms<S>? {
+    Ohms<S>(try reader.snap(path, :resistor, S.series, F64(self)))
   }
 
   fn layout() -> Layout { :leaf }
@@ -46,8 +46,8 @@ pub Ohms<S: NamesSeries> is Stage {
 }
 
 pub Farads<S: NamesSeries> is Stage {
-  fn snapped(self, path: Str, edit survey: Survey) -> Farads<S>? {
-    Farads<S>(try survey.snap(path, :capacitor, S.series, F64(self)))
+  fn snapped<R: Reader>(self, path: Str, edit reader: R) -> Farads<S>? {
+    Farads<S>(try reader.snap(path, :capacitor, S.series, F64(self)))
   }
 
   fn layout() -> Layout { :leaf }
