@@ -39,7 +39,7 @@ const keeps_every_field<T: Stage>: Bool = refuse_if_skipping(layout_of<T>())
 fn refuse_if_skipping(layout: Layout) -> Bool fails type_parts.Refused {
   field = first_skipped_field(layout) else return true
   fail type_parts.Refused {
-    message: "This stage can't be given back as built, since the skipped field `{field}` would lose "
-      + "its value. Keep that field outside the stage, or give it a type that can be read.",
+    message: "This stage can't be given back as built, since the skipped field `{field}` would "
+      + "lose its value. Keep that field outside the stage, or give it a type that can be read.",
   }
 }

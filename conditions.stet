@@ -27,11 +27,11 @@ pub type Trail = List<Step>
 pub type Layout =
   | leaf
   | collection(item: fn() -> Layout)
-  | variant(id: Str, values: List<fn() -> Layout>)
-  | wrapper(id: Str, is_refined: Bool, inner: fn() -> Layout)
+  | variant(id: Text, values: List<fn() -> Layout>)
+  | wrapper(id: Text, is_refined: Bool, inner: fn() -> Layout)
   | record(Record)
 
-pub data Record { id: Str, name: Str, fields: List<FieldLayout>, skipped: [Str] }
+pub data Record { id: Text, name: Text, fields: List<FieldLayout>, skipped: List<Text> }
 pub data FieldLayout { name: Text, layout: fn() -> Layout }
 
 // Returns the rules of a type that has these conditions and this layout, or else refuses the type.
@@ -39,11 +39,7 @@ pub data FieldLayout { name: Text, layout: fn() -> Layout }
 // was there. So a condition that read one would be tested against the wrong limit.
 pub fn rules_of(conditions: [type_parts.Rule], layout: Layout) -> List<Rule>
     fails type_parts.Refused {
-  var names = List<Str>()
-  if layout is :record(record) {
-    names = record.fields.map(field => field.name[..]) + record.skipped
-  }
-
+  names = layout.field_names()
   conditions.map(condition => Rule {
     text: condition.message else condition.source,
     terms: terms_of(condition.source).map(term => Term {
@@ -52,23 +48,24 @@ pub fn rules_of(conditions: [type_parts.Rule], layout: Layout) -> List<Rule>
   })
 }
 
+fn Layout.field_names(self) -> List<Text> {
+  :record(record) = self else return []
+  record.fields.map(field => field.name) + record.skipped
+}
+
 fn trail_of(steps: [Step], layout: Layout, condition: Str) -> Trail fails type_parts.Refused {
-  var walk = Walk {}
-  walk.follow(layout, steps) catch skipped {
+  follow(layout, steps) catch skipped {
     fail type_parts.Refused {
       message: "The condition `{condition}` could read the skipped field `{skipped}`, so it can't "
         + "be tested on the snapped values. Have it name only fields that are read, or write it on "
         + "the type that it limits.",
     }
   }
-
-  walk.trail
 }
 
 // The first skipped field in a type, at any depth.
 pub fn first_skipped_field(layout: Layout) -> SkippedField? {
-  var walk = Walk {}
-  walk.follow(layout, []) catch skipped { return skipped }
+  _ = follow(layout, []) catch skipped { return skipped }
   none
 }
 
@@ -78,54 +75,63 @@ SkippedField is Shown {
   fn text(self) -> Text { "{@record}.{@name}" }
 }
 
-// `seen` has each type that has been reached, with the steps that were left, so that the walk ends.
-type Walk { trail: Trail = [], seen: Set<(Text, List<Step>)> = Set() }
+// Follows the steps from a value with this layout, and returns their trail. It then goes through
+// all that it finds there, since a condition may use any of that, and fails at a skipped field.
+fn follow(layout: Layout, steps: [Step]) -> Trail fails SkippedField {
+  var trail: Trail = [], seen = Set<(Text, List<Step>)>()
+  var pending: List<Visit> = [Visit { layout, steps }]
+  while pending.pop() is some(visit) {
+    if visit.layout.id() is some(id) and not seen.add((copy id, copy visit.steps)) { continue }
+    pending.append(visit.enter(edit trail).reversed())
+  }
 
-// Follows the steps from a value with this layout, and then goes through all that it finds there,
-// since a condition may use any of that. Fails if that reaches a skipped field.
-fn Walk.follow(edit self, layout: Layout, steps: [Step]) fails SkippedField {
-  if layout.id() is some(id) and not @seen.add((copy id, copy steps)) { return }
+  trail
+}
 
-  match layout {
-    :leaf => {}
-    :collection(item) => match steps.first() {
-      some(:field("size")) => {}
-      some(:index(_)) => {
-        @trail.push(steps[0])
-        @follow(item(), steps[1..])
-      }
+// A type that has been reached, and the steps that are left.
+data Visit { layout: Layout, steps: List<Step> }
 
-      some(:field(_)) | none => @follow(item(), [])
+// Returns the types inside this one that could be read, and adds any step that it takes to `trail`.
+fn Visit.enter(self, edit trail: Trail) -> List<Visit> fails SkippedField {
+  match @layout {
+    :leaf => []
+    :collection(item) => match @steps.first() {
+      some(:field("size")) => []
+      some(:index(_)) => [@step_into(item(), edit trail)]
+      some(:field(_)) | none => [Visit { layout: item(), steps: [] }]
     }
 
-    :variant(_, values) => for value in values { @follow(value(), steps) }
+    :variant(_, values) => values.map(value => Visit { layout: value(), steps: @steps })
     :wrapper(_, is_refined, inner) => {
       // A distinct type, a Box and a Frozen call what they hold `value`. On a refined type, that's
       // the name of a field.
-      is_opened = not is_refined and steps.first() is some(:field("value"))
-      @follow(inner(), if is_opened { steps[1..] } else { steps })
+      is_opened = not is_refined and @steps.first() is some(:field("value"))
+      [Visit { layout: inner(), steps: if is_opened { @steps[1..] } else { @steps } }]
     }
 
-    :record(record) => @follow_in_record(record, steps)
+    :record(record) => @enter_record(record, edit trail)
   }
 }
 
-fn Walk.follow_in_record(edit self, record: Record, steps: [Step]) fails SkippedField {
-  if steps.first() is some(:field(name)) {
+fn Visit.enter_record(self, record: Record, edit trail: Trail) -> List<Visit> fails SkippedField {
+  if @steps.first() is some(:field(name)) {
     if record.skipped.has(name) { fail SkippedField { record: record.name, name } }
     if record.fields.first_where(field => field.name == name) is some(field) {
-      @trail.push(steps[0])
-      @follow(field.layout(), steps[1..])
-      return
+      return [@step_into(field.layout(), edit trail)]
     }
   }
 
   // The steps don't lead to one field, so any of them could be read.
   if record.skipped.first() is some(name) { fail SkippedField { record: record.name, name } }
-  for field in record.fields { @follow(field.layout(), []) }
+  record.fields.map(field => Visit { layout: field.layout(), steps: [] })
 }
 
-// A type can only hold itself through one that has an id.
+fn Visit.step_into(self, layout: Layout, edit trail: Trail) -> Visit {
+  trail.push(@steps[0])
+  Visit { layout, steps: @steps[1..] }
+}
+
+// A type can only hold itself through one that has an id, so only those can be seen twice.
 fn Layout.id(self) -> Str? {
   match self {
     :leaf | :collection(_) => none
@@ -183,7 +189,7 @@ fn terms_of(condition: Str) -> List<Text> {
 
 // The steps to each part that a condition names, from the value that it's on. It can only get at
 // one through `self`, `it` or one of that value's `fields`, which may itself be called `it`.
-fn parts_named(condition: Str, fields: [Str]) -> List<List<Step>> {
+fn parts_named(condition: Str, fields: [Text]) -> List<List<Step>> {
   mentions(condition).filter_map(Mention { name, steps } => {
     if name != "self" and fields.has(name) { return [Step.field(name)] + steps }
     if name is "self" | "it" { copy steps } else { none }

@@ -281,7 +281,7 @@ every record of Stage is Stage {
       id: Self.facts.full_name,
       name: Self.facts.name,
       fields,
-      skipped: Self.facts.skipped,
+      skipped: Self.facts.skipped.map(name => copy name),
     })
   }
 
