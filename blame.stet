@@ -1,9 +1,21 @@
 // Finds the components that are at fault when a value's own conditions break.
 //
-// Building a value only tells the first condition that it breaks. So this runs trials, each of
-// which builds the value with just some of its components snapped. They only decide what a refusal
-// says, and never whether a stage is accepted.
+// Building a value only tells the first condition that it breaks. So an inquiry runs trials, each
+// of which builds the value with just some of its components snapped. It has three passes:
+// 1. `set_aside_harmless_values` finds what can be snapped without breaking anything. This comes
+//    first so that the later passes never snap those values apart, which could make a helper panic.
+// 2. `verdict` tries each later rule with all that it reads snapped, to see whether it breaks too.
+// 3. `blame` narrows each broken rule down to its places, by the search in culprits.stet. That
+//    takes the most trials, so it's only done for a rule that's known to break.
 part of partsheet
+
+// The most components in a value that a condition names, for each to be a suspect. Trying them one
+// by one takes quadratic time, so in a larger value each list is a single suspect.
+const max_itemized = 100
+
+// The most values that are followed from a term through its ties, since each pass over the ties
+// looks at all of them. If there are more, none of them is set aside.
+const max_tied = 100
 
 // A record or a refined value that couldn't be built from its snapped parts.
 type Inquiry {
@@ -17,8 +29,8 @@ type Inquiry {
   // The ties of its own rules, and then all of its ties, including those of the values inside it.
   own_ties: [Tie],
   ties: [Tie],
-  // The values that are known not to be at fault, and which trials can therefore leave alone.
-  sound: List<Text> = [],
+  // The values that the first pass found harmless. They're no rule's suspects.
+  set_aside: List<Text> = [],
   trial: Trial,
 }
 
@@ -32,7 +44,7 @@ fn Inquiry.refusals(
 ) -> List<AccuracyRefusal> {
   claim if broken is not none { not result.is_empty() }
 
-  @find_sound_values(attempt)
+  @set_aside_harmless_values(attempt)
   var refusals = List<AccuracyRefusal>()
   if broken is some(at) { refusals = @blame(at, attempt) }
   for at in (broken else -1) + 1..@rules.size {
@@ -46,14 +58,16 @@ fn Inquiry.refusals(
 // Tries what each term reads, along with all that's tied to it, so that no term sees some of its
 // values snapped and others not. A helper may rely on something that's only true of such a whole,
 // such as `low <= high`, and panic otherwise.
-fn Inquiry.find_sound_values(edit self, attempt: fn(edit Trial) fails Unbuilt) {
+fn Inquiry.set_aside_harmless_values(edit self, attempt: fn(edit Trial) fails Unbuilt) {
   var tried = List<Text>()
+
+  // Only what its own terms read can be a suspect here. The ties further in just widen a group.
   for tie in @own_ties {
     if tie.paths.all(path => is_chosen(path, tried)) { continue }
     group = @tied_to(tie.paths) else continue
     tried.extend(group)
     @trial.run(group, attempt) catch _ { continue }
-    @sound.extend(group)
+    @set_aside.extend(group)
   }
 }
 
@@ -65,7 +79,7 @@ fn Inquiry.tied_to(self, paths: [Text]) -> List<Text>? {
     for tie in reverse @ties {
       if not tie.paths.any(path => group.any(other => overlaps(path, other))) { continue }
       group.append(tie.paths.filter(path => not is_chosen(path, group)))
-      if group.size > max_itemized { return none }
+      if group.size > max_tied { return none }
     }
 
     if group.size == size { return group }
@@ -102,9 +116,9 @@ fn Inquiry.suspects(self, at: Int) -> List<Suspect> {
 
       path: Str = if is_long { collection_path(inner, outer) } else { inner }
       _ = suspects.get_or_insert_by(path, () => {
-        if path != inner { return Suspect { path } }
+        if path != inner { return Suspect { path, shift: none } }
         ideal = @ideals.get(path) else panic("every component has an ideal value")
-        Suspect { path, ideal, snapped: component.choice.to_float() }
+        Suspect { path, shift: Shift { ideal, snapped: component.choice.to_float() } }
       })
     }
   }
@@ -140,18 +154,17 @@ fn Inquiry.verdict(
   }
 }
 
-// The values that a rule may read, apart from the sound ones.
+// The values that a rule may read, apart from those that are set aside.
 fn Inquiry.paths_read(self, at: Int) -> List<Text> {
   trails = @rule(at).terms.flat_map(term => term.trails)
   paths_read(trails, @path, @components.map(component => component.path[..]))
-    .filter(path => not is_chosen(path, @sound))
+    .filter(path => not is_chosen(path, @set_aside))
 }
 
 fn Inquiry.refusal(self, path: Str, at: Int) -> AccuracyRefusal {
   condition = @rule(at).text
-  reason: AccuracyReason = match @components.first_where(
-    component => component.path == path
-  )?.choice {
+  refused = @components.first_where(component => component.path == path)
+  reason: AccuracyReason = match refused?.choice {
     some(:single(part)) => :ordinary(:out_of_range(part, condition))
     some(:pair(pair)) => :pair_out_of_range(pair.value, condition)
     none => :ordinary(:broken_condition(condition))

@@ -1,32 +1,51 @@
 // Searches for the places at which one condition breaks, by snapping some of what it reads at a
-// time.
+// time. The passes are:
+// 1. `snap_in_turn` keeps each suspect snapped if the condition still holds with it.
+// 2. `snap_groups` does the same for those that are only fine together, as with `r1 == r2`. Groups
+//    are costly, so it only looks at what the first pass left.
+// 3. `culprits` names each suspect that's left and breaks the condition alone. It has to wait for
+//    the first two, since a suspect that's only fine with its partner also breaks it alone.
+// 4. `faulty_holder` finds the innermost value that breaks it around each of the others. That's the
+//    least exact answer, so it's dropped if something inside it has been named.
 import ./paths { collection_path, holders, is_within }
 
-// A component that the condition reads, or a long list of them, which has no values of its own.
-pub data Suspect { path: Text, ideal: F64 = 1.0, snapped: F64 = 1.0 }
+// A component that the condition reads, or a long list of them, which has no shift.
+pub data Suspect { path: Text, shift: Shift? }
+
+// What snapping does to a component's value.
+pub data Shift { ideal: F64, snapped: F64 }
 
 // How a condition fares in a trial. `breaks` holds all the paths that had to be snapped. It's
 // `blocked` if some other refusal always comes first.
 pub type Verdict = breaks(List<Text>) | holds | blocked
 
-// The most components in one value that are tried one by one, which takes quadratic time.
-pub const max_itemized = 100
+// The most culprits that are named inside lists. With more, it's not known which items only had to
+// match the others, so each list stands in for its own.
+const max_named_items = 8
 
 // The most suspects that are tried in every combination, which takes twice as long for each.
 const max_combined = 8
+
+// The most groups that are tried for their size alone, which is as many as those combinations.
+const max_groups = (1 << max_combined) - 1
+
+// The most suspects in one value, for them to be tried as a group as well.
+const max_group_in_value = 8
+
+// The most suspects in a value that's tried as the holder of a fault. It's tried again for each one
+// that's left inside it, which takes quadratic time.
+const max_in_holder = 100
 
 // Returns each suspect that's at fault by itself, and the innermost value that holds any other
 // fault. The condition is on the value at `path`. It holds with no suspect snapped, and breaks with
 // all of them. `trial` tests it with just some snapped.
 pub fn places_at_fault(suspects: [Suspect], path: Str, trial: fn([Text]) -> Verdict) -> List<Text> {
   var search = Search { suspects: suspects.map(suspect => suspect.path) }
-  search.clear_in_turn(in_trial_order(suspects), trial)
-  while search.clear_groups(trial) {}
+  search.snap_in_turn(in_trial_order(suspects), trial)
+  while search.snap_groups(trial) {}
 
   var places = search.culprits(suspects, trial)
-
-  // There are too many to tell which of a list's items only had to match, so the list stands in.
-  if places.size > max_combined {
+  if places.size > max_named_items {
     return Set.of(places.map(place => copy collection_path(place, path))).keys()
   }
 
@@ -42,49 +61,58 @@ pub fn places_at_fault(suspects: [Suspect], path: Str, trial: fn([Text]) -> Verd
 // least come first, so that a fault which adds up is left with the largest move. But a helper may
 // rely on `low <= high`, so none comes before one that it would reach or pass.
 fn in_trial_order(suspects: [Suspect]) -> List<List<Text>> {
-  var waiting =
-    suspects.group_by(suspect => (suspect.ideal.bits(), suspect.snapped.bits())).values()
-  waiting.sort_by(batch => (batch[0].snapped / batch[0].ideal - 1.0).abs())
+  var waiting = suspects
+    .group_by(suspect => (suspect.position().ideal.bits(), suspect.position().snapped.bits()))
+    .map((_, alike) => Batch { shift: alike[0].position(), paths: alike.map(each => each.path) })
+  waiting.sort_by(batch => (batch.shift.snapped / batch.shift.ideal - 1.0).abs())
 
   var batches = List<List<Text>>()
   while not waiting.is_empty() {
-    next = waiting.find_where(batch => waiting.count(other => batch[0].reaches(other[0])) <= 1)
+    next =
+      waiting.find_where(batch => waiting.count(other => batch.shift.reaches(other.shift)) <= 1)
     var batch = waiting.remove(next else panic("the batch in front only reaches itself"))
 
     // If a batch has to be split, an earlier field stays below a later one.
-    if batch[0].snapped > batch[0].ideal { batch.reverse() }
-    batches.push(batch.map(suspect => suspect.path))
+    if batch.shift.snapped > batch.shift.ideal { batch.paths.reverse() }
+    batches.push(batch.paths)
   }
 
   batches
 }
 
+data Batch { shift: Shift, paths: List<Text> }
+
+// Where a suspect stands among the others. A list counts as a value that doesn't move, so it's
+// among the first to be snapped. That it stands at 1 is arbitrary, but a component which snaps to
+// exactly 1 reaches it, and that can decide a refusal's place. See the open question in NOTES.md.
+fn Suspect.position(self) -> Shift { @shift else Shift { ideal: 1.0, snapped: 1.0 } }
+
 // Whether snapping this one alone takes it to or past the other, which is ahead or level both
 // before and after they're snapped.
-fn Suspect.reaches(self, other: Suspect) -> Bool {
+fn Shift.reaches(self, other: Shift) -> Bool {
   if @snapped > @ideal { return @ideal <= other.ideal <= @snapped <= other.snapped }
   @snapped < @ideal and @ideal >= other.ideal >= @snapped >= other.snapped
 }
 
-// The condition holds with all of the `cleared` suspects snapped.
-type Search { suspects: List<Text>, cleared: List<Text> = [] }
+// The condition holds with all of `kept_snapped` snapped, so none of those is at fault.
+type Search { suspects: List<Text>, kept_snapped: List<Text> = [] }
 
-fn Search.left(self) -> List<Text> { @suspects.filter(suspect => not @cleared.has(suspect)) }
+fn Search.left(self) -> List<Text> { @suspects.filter(suspect => not @kept_snapped.has(suspect)) }
 
-// Clears these if the condition still holds with them snapped too.
-fn Search.clear(edit self, paths: [Text], trial: fn([Text]) -> Verdict) -> Bool {
-  if trial(@cleared + paths) is not :holds { return false }
-  @cleared.extend(paths)
+// Keeps these snapped too, if the condition still holds with them.
+fn Search.try_snapping(edit self, paths: [Text], trial: fn([Text]) -> Verdict) -> Bool {
+  if trial(@kept_snapped + paths) is not :holds { return false }
+  @kept_snapped.extend(paths)
   true
 }
 
-// Clears each suspect that it can, in order. Most are usually fine, so it tries many at once, and
-// only splits a batch if it has to.
-fn Search.clear_in_turn(edit self, take batches: List<List<Text>>, trial: fn([Text]) -> Verdict) {
+// Keeps each suspect snapped that it can, in order. Most are usually fine, so it tries many at
+// once, and only splits a batch if it has to.
+fn Search.snap_in_turn(edit self, take batches: List<List<Text>>, trial: fn([Text]) -> Verdict) {
   var runs: List<List<List<Text>>> = [batches]
   while runs.pop() is some(run) {
     paths = run.flat_map(batch => batch)
-    if @clear(paths, trial) or paths.size <= 1 { continue }
+    if @try_snapping(paths, trial) or paths.size <= 1 { continue }
 
     var earlier: List<List<Text>> = if run.size > 1 { run } else { paths.map(path => [copy path]) }
     runs.push(earlier.split_off(earlier.size / 2))
@@ -92,12 +120,12 @@ fn Search.clear_in_turn(edit self, take batches: List<List<Text>>, trial: fn([Te
   }
 }
 
-// Clears those that are only fine together, as with `r1 == r2`. Returns whether it found any.
-fn Search.clear_groups(edit self, trial: fn([Text]) -> Verdict) -> Bool {
+// Keeps each group snapped that it can. Returns whether it found any.
+fn Search.snap_groups(edit self, trial: fn([Text]) -> Verdict) -> Bool {
   var has_found = false
   for group in groups_of(@left()) {
-    more = group.filter(path => not @cleared.has(path))
-    if not more.is_empty() and @clear(more, trial) { has_found = true }
+    more = group.filter(path => not @kept_snapped.has(path))
+    if not more.is_empty() and @try_snapping(more, trial) { has_found = true }
   }
 
   has_found
@@ -105,14 +133,16 @@ fn Search.clear_groups(edit self, trial: fn([Text]) -> Verdict) -> Bool {
 
 // The suspects that are left and break the condition alone, unless snapping others with them mends
 // it. With `r1 == r2 and r2 < high`, r1 breaks it alone, but only because r2 isn't snapped. The
-// same goes for one that only passes a cleared suspect.
+// same goes for one that only passes a suspect that's kept snapped.
 fn Search.culprits(self, suspects: [Suspect], trial: fn([Text]) -> Verdict) -> List<Text> {
   var breakers = List<Text>()
   for suspect in suspects {
-    if @cleared.has(suspect.path) or not @breaks_alone(suspect.path, trial) { continue }
+    if @kept_snapped.has(suspect.path) or not @breaks_alone(suspect.path, trial) { continue }
 
     ahead = suspects
-      .filter(other => suspect.reaches(other) and @cleared.has(other.path))
+      .filter(
+        other => suspect.position().reaches(other.position()) and @kept_snapped.has(other.path)
+      )
       .map(other => other.path)
     if ahead.is_empty() or trial(ahead + [copy suspect.path]) is not :holds {
       breakers.push(suspect.path)
@@ -136,9 +166,9 @@ fn Search.breaks_alone(self, value: Str, trial: fn([Text]) -> Verdict) -> Bool {
 fn Search.faulty_holder(self, suspect: Str, trial: fn([Text]) -> Verdict) -> Text? {
   for holder in holders(suspect) {
     count = @suspects.count(path => is_within(path, holder))
-    if count == @suspects.size or count > max_itemized { break }
+    if count == @suspects.size or count > max_in_holder { break }
 
-    outside = @cleared.filter(path => not is_within(path, holder))
+    outside = @kept_snapped.filter(path => not is_within(path, holder))
     if @breaks_alone(holder, trial) and trial(outside) is :holds { return holder }
   }
 
@@ -152,7 +182,7 @@ fn groups_of(paths: [Text]) -> List<List<Text>> {
   for size in 1..=paths.size {
     groups.extend(latest)
     next_count = latest.size * (paths.size - size) / (size + 1)
-    if groups.size + next_count >= 1 << max_combined { break }
+    if groups.size + next_count > max_groups { break }
     latest = latest.flat_map(group => {
       after = group[group.size - 1] + 1
       List.filled_by(paths.size - after, at => group + [after + at])
@@ -163,7 +193,7 @@ fn groups_of(paths: [Text]) -> List<List<Text>> {
   for path in paths {
     for holder in holders(path) {
       group = paths.filter(other => is_within(other, holder))
-      if group.size > max_combined { break }
+      if group.size > max_group_in_value { break }
       found.add(group)
     }
   }

@@ -11,7 +11,7 @@ import unicode
 import ./accuracy { Accuracy }
 import ./choice { Choice, Selection, is_near, select }
 import ./conditions { FieldLayout, Layout, Record, Rule, first_skipped_field, paths_read, rules_of }
-import ./culprits { Suspect, Verdict, max_itemized, places_at_fault }
+import ./culprits { Shift, Suspect, Verdict, places_at_fault }
 import ./move { is_move_of, parts_moved_up }
 import ./part
 import ./paths { collection_path, escaped, is_within, overlaps, part_path, shared_path, unescaped }
