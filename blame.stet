@@ -166,7 +166,7 @@ fn Inquiry.refusal(self, path: Str, at: Int) -> AccuracyRefusal {
   refused = @components.first_where(component => component.path == path)
   reason: AccuracyReason = match refused?.choice {
     some(:single(part)) => :ordinary(:out_of_range(part, condition))
-    some(:pair(pair)) => :pair_out_of_range(pair.value, condition)
+    some(:pair(pair)) => :pair_out_of_range(pair, condition)
     none => :ordinary(:broken_condition(condition))
   }
 

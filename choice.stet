@@ -4,8 +4,7 @@ import ./part { Kind, Pair, Part }
 import ./series { Series }
 import ./snap { Ideal }
 
-// The Box keeps a field with one part small.
-pub type Choice = single(Part) | pair(Box<Pair>)
+pub type Choice = single(Part) | pair(Pair)
 
 pub type Selection =
   | chosen(Choice)
@@ -19,7 +18,7 @@ pub fn select(kind: Kind, series: Series, ideal: F64, accuracy: Accuracy?) -> Se
   if Choice.single(part).is_within(wanted, ideal) { return :chosen(:single(part)) }
 
   pair = Pair.nearest(kind, series, ideal) else return :not_positive
-  choice = Choice.pair(Box.of(pair))
+  choice = Choice.pair(pair)
   if choice.is_within(wanted, ideal) {
     :chosen(choice)
   } else {

@@ -56,7 +56,7 @@ Diagnosis is Reader {
       :not_positive => :ordinary(:not_positive(ideal))
       :inaccurate(nearest, pair, percent) => {
         // It's still recorded, so that a condition which reads it isn't tried on its ideal value.
-        @components.push(Snapped { path, choice: :pair(Box.of(pair)) })
+        @components.push(Snapped { path, choice: :pair(pair) })
         :inaccurate(nearest, pair, percent)
       }
     }

@@ -1,14 +1,14 @@
 // The words that the claims about reading a stage are written in. None of this runs.
 part of partsheet
 
-// A resistor or a capacitor in a stage. It has no choice if there's nothing to build it from.
-internal spec data Component { stage: Text, path: Text, choice: Choice? }
+// A resistor or a capacitor in a stage. It has no parts if there's nothing to build it from.
+internal spec data Component { stage: Text, path: Text, parts: Parts? }
 
 internal spec fn listed(fields: [Field]) -> [Component] {
   fields.map(field => Component {
     stage: field.place.stage,
     path: field.place.field,
-    choice: field.choice,
+    parts: field.parts,
   })
 }
 
@@ -20,7 +20,15 @@ spec fn component(
   ideal: F64,
   accuracy: Accuracy?,
 ) -> [Component] {
-  [Component { stage, path, choice: choice_for(kind, series, ideal, accuracy) }]
+  [Component { stage, path, parts: parts_for(choice_for(kind, series, ideal, accuracy)) }]
+}
+
+// This is apart from Parts.from_choice, so that a slip in one doesn't change the other.
+spec fn parts_for(choice: Choice?) -> Parts? {
+  match try choice {
+    :single(part) => :single(part)
+    :pair(pair) => :pair(Box.of(Halves { larger: pair.larger, smaller: pair.smaller }))
+  }
 }
 
 // The nearest member if it will do, or else the nearest pair if that will.
@@ -29,7 +37,7 @@ spec fn choice_for(kind: Kind, series: Series, ideal: F64, accuracy: Accuracy?) 
   wanted = accuracy else return single
   if is_near(single, wanted, ideal) { return single }
 
-  pair = Choice.pair(Box.of(try Pair.nearest(kind, series, ideal)))
+  pair = Choice.pair(try Pair.nearest(kind, series, ideal))
   if is_near(pair, wanted, ideal) { pair } else { none }
 }
 

@@ -1,30 +1,30 @@
 // Moves the parts on a sheet up to a finer series.
 import ./part { Kind, Part }
 import ./series { Series }
-import ./tally { Field, Use, soldered }
+import ./tally { Field, Halves, Parts, Use, soldered }
 
-// Returns a field for each part, in the same order. A pair becomes two fields, at the places that
-// its parts are listed under, since one part may move while the other can't.
-pub fn parts_moved_up(fields: [Field], kind: Kind, series: Series) -> List<Field> {
+// Returns the same fields, with each part moved that can be.
+pub fn fields_moved_up(fields: [Field], kind: Kind, series: Series) -> List<Field> {
   claim is_move_of(soldered(result), soldered(fields), kind, series)
 
   var moved = List<Field>()
   for at, field in fields {
     invariant is_move_of(soldered(moved), soldered(fields[..at]), kind, series)
 
-    match field.choice {
-      :single(part) =>
-        moved.push(Field { place: field.place, choice: :single(part.moved_up(kind, series)) })
-      :pair(pair) => {
-        larger = pair.larger.moved_up(kind, series)
-        smaller = pair.smaller.moved_up(kind, series)
-        moved.push(Field { place: field.place.of_half("1/2"), choice: :single(larger) })
-        moved.push(Field { place: field.place.of_half("2/2"), choice: :single(smaller) })
-      }
-    }
+    moved.push(Field { place: field.place, parts: moved_up(field.parts, kind, series) })
   }
 
   moved
+}
+
+fn moved_up(parts: Parts, kind: Kind, series: Series) -> Parts {
+  match parts {
+    :single(part) => :single(part.moved_up(kind, series))
+    :pair(pair) => :pair(Box.of(Halves {
+      larger: pair.larger.moved_up(kind, series),
+      smaller: pair.smaller.moved_up(kind, series),
+    }))
+  }
 }
 
 // The same values at the same places, in the same order, with each in the series that it should be.

@@ -127,7 +127,11 @@ internal fn Pair.sum(self) -> (Int, Int) {
 }
 
 // Such as "4.7 nF + 390 pF".
-pub fn Pair.value_text(self) -> Text { "{@larger.value_text()} + {@smaller.value_text()}" }
+pub fn Pair.value_text(self) -> Text { sum_text(@larger, @smaller) }
+
+internal fn sum_text(larger: Part, smaller: Part) -> Text {
+  "{larger.value_text()} + {smaller.value_text()}"
+}
 
 Pair is Shown {
   fn text(self) -> Text { "{@value_text()} {@larger.series}" }

@@ -12,13 +12,13 @@ import ./accuracy { Accuracy }
 import ./choice { Choice, Selection, is_near, select }
 import ./conditions { FieldLayout, Layout, Record, Rule, first_skipped_field, paths_read, rules_of }
 import ./culprits { Shift, Suspect, Verdict, places_at_fault }
-import ./move { is_move_of, parts_moved_up }
+import ./move { is_move_of, fields_moved_up }
 import ./part
 import ./paths { collection_path, escaped, is_within, overlaps, part_path, shared_path, unescaped }
 import ./refusal
 import ./series
 import ./snap
-import ./tally { Field, is_tally_of, soldered, tally }
+import ./tally { Field, Halves, Parts, is_tally_of, soldered, tally }
 
 pub type AccuracyReason = refusal.AccuracyReason
 pub type AccuracyRefusal = refusal.AccuracyRefusal
@@ -35,17 +35,12 @@ pub type Refused = refusal.Refused
 pub type Series = series.Series
 pub type Standard = snap.Standard
 
-pub type Sheet {
-  internal readonly fields: List<Field>,
-  // The pairs that were here at a move, for their lines below the table. Their parts are in
-  // `fields` one by one, since they may now be from two series, and a Pair's never are.
-  internal readonly split_pairs: List<Field>,
-}
+pub type Sheet { internal readonly fields: List<Field> }
 
 pub fn Sheet.new() -> Sheet {
-  claim result.fields.is_empty() and result.split_pairs.is_empty()
+  claim result.fields.is_empty()
 
-  Sheet { fields: [], split_pairs: [] }
+  Sheet { fields: [] }
 }
 
 // Snaps every component of a stage and adds them all, or else fails and adds none.
@@ -56,7 +51,6 @@ pub fn Sheet.add(edit self, name: Str, stage: any Stage) fails Refused {
 
   claim if fails Refused(refused) { not refused.refusals.is_empty() and @fields == old @fields }
   claim succeeds == (stage.as_built(none) is not none)
-  claim @split_pairs == old @split_pairs
 
   var survey = Survey { stage: name }
   _ = survey.read(stage) catch refused { fail refused.into_ordinary() }
@@ -78,7 +72,6 @@ pub fn Sheet.add_within(edit self, name: Str, stage: any Stage, percent: F64)
   }
 
   claim succeeds == (wanted is not none and stage.as_built(wanted) is not none)
-  claim @split_pairs == old @split_pairs
 
   var survey = Survey.within(name, percent)
   _ = survey.read(stage)
@@ -90,10 +83,7 @@ pub fn Sheet.add_within(edit self, name: Str, stage: any Stage, percent: F64)
 pub fn Sheet.moved_up(self, kind: Kind, series: Series) -> Sheet {
   claim is_move_of(soldered(result.fields), soldered(@fields), kind, series)
 
-  Sheet {
-    fields: parts_moved_up(@fields, kind, series),
-    split_pairs: copy @split_pairs + @fields.filter(field => field.choice is :pair(_)),
-  }
+  Sheet { fields: fields_moved_up(@fields, kind, series) }
 }
 
 // Returns a line for each part, with resistors before capacitors, each by rising value.
@@ -118,8 +108,7 @@ pub Sheet is Shown {
     }
 
     var text = unicode.format_table(rows, [:right, :left, :right])
-    var pairs = @split_pairs.filter_map(pair_row)
-    pairs.append(@fields.filter_map(pair_row))
+    pairs = @fields.filter_map(pair_row)
 
     // As a table of one column, these get the same protection from control characters.
     if not pairs.is_empty() { text.add("\n{unicode.format_table(pairs, [])}") }
@@ -129,8 +118,8 @@ pub Sheet is Shown {
 
 // Such as "first.c1: 4.7 nF + 390 pF in parallel".
 fn pair_row(field: Field) -> List<Text>? {
-  :pair(pair) = field.choice else return none
-  ["{field.place}: {pair.value_text()} {pair.larger.kind.wiring}"]
+  :pair(pair) = field.parts else return none
+  ["{field.place}: {part.sum_text(pair.larger, pair.smaller)} {pair.larger.kind.wiring}"]
 }
 
 // Such as "input (r1, r2), output (r1)".

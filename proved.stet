@@ -103,12 +103,16 @@ pub fn order_amplifier(stage: Amplifier, percent: F64) -> (Sheet, Amplifier) fai
   claim if succeeds {
     (sheet, built) = result
     sheet.fields.size == 3
-      and is_held(sheet.fields[0], :resistor, :e24, F64(stage.load), percent)
-      and is_held(sheet.fields[1], :resistor, :e96, F64(stage.input.r), percent)
-      and is_held(sheet.fields[2], :capacitor, :e12, F64(stage.input.c), percent)
-      and identical(F64(built.load), sheet.fields[0].choice.to_float())
-      and identical(F64(built.input.r), sheet.fields[1].choice.to_float())
-      and identical(F64(built.input.c), sheet.fields[2].choice.to_float())
+      and is_held(sheet.fields[0], :resistor, :e24, F64(stage.load), percent, F64(built.load))
+      and is_held(sheet.fields[1], :resistor, :e96, F64(stage.input.r), percent, F64(built.input.r))
+      and is_held(
+        sheet.fields[2],
+        :capacitor,
+        :e12,
+        F64(stage.input.c),
+        percent,
+        F64(built.input.c),
+      )
       and identical(built.input.q, stage.input.q)
   }
 
@@ -117,14 +121,28 @@ pub fn order_amplifier(stage: Amplifier, percent: F64) -> (Sheet, Amplifier) fai
   (ordered, as_built_within("s", stage, percent))
 }
 
-// Whether a field is within the accuracy, and only has a pair if its nearest member isn't.
-spec fn is_held(field: Field, kind: Kind, series: Series, ideal: F64, percent: F64) -> Bool {
+// Whether a field is within the accuracy, only has a pair if its nearest member isn't, and has the
+// value `built`.
+spec fn is_held(
+  field: Field,
+  kind: Kind,
+  series: Series,
+  ideal: F64,
+  percent: F64,
+  built: F64,
+) -> Bool {
   accuracy = Accuracy.from_percent(percent) else return false
   nearest = Part.nearest(kind, series, ideal) else return false
-  is_near(field.choice, accuracy, ideal) and match field.choice {
+  match field.parts {
     :single(part) => part == nearest
-    :pair(pair) => Pair.nearest(kind, series, ideal) == pair.value
+      and is_near(:single(part), accuracy, ideal)
+      and identical(built, part.to_float())
+    :pair(halves) => Pair.nearest(kind, series, ideal) is some(pair)
+      and halves.larger == pair.larger
+      and halves.smaller == pair.smaller
+      and is_near(:pair(pair), accuracy, ideal)
       and not is_near(:single(nearest), accuracy, ideal)
+      and identical(built, pair.to_float())
   }
 }
 
@@ -168,10 +186,10 @@ pub fn moved_lines(sheet: Sheet, kind: Kind, series: Series) -> List<Line> {
 spec fn is_field(field: Field, stage: Str, path: Str, part: Part?) -> Bool {
   field.place.stage == stage
     and field.place.field == path
-    and field.choice is :single(chosen)
+    and field.parts is :single(chosen)
     and chosen == part
 }
 
 spec fn is_from(field: Field, series: Series) -> Bool {
-  field.choice is :single(part) and part.series == series
+  field.parts is :single(part) and part.series == series
 }

@@ -33,7 +33,8 @@ Survey is Reader {
 
   fn snap(edit self, path: Str, kind: Kind, series: Series, ideal: F64) -> F64? {
     :chosen(choice) = select(kind, series, ideal, @accuracy) else return none
-    @fields.push(Field { place: Place { stage: @stage, field: path }, choice })
+    place = Place { stage: @stage, field: path }
+    @fields.push(Field { place, parts: Parts.from_choice(choice) })
     choice.to_float()
   }
 

@@ -7,19 +7,36 @@ import ./part { Part }
 // of a pair adds "1/2", as in "c1 1/2", and the smaller adds "2/2".
 pub data Place { stage: Text, field: Text }
 
+const larger_label = "1/2"
+const smaller_label = "2/2"
+
 Place is Shown {
   fn text(self) -> Text {
-    if @field is "1/2" | "2/2" { return "{@stage} {@field}" }
+    if @field == larger_label or @field == smaller_label { return "{@stage} {@field}" }
     if @field == "" or @field.starts_with("[") { "{@stage}{@field}" } else { "{@stage}.{@field}" }
   }
 }
 
 // The place of one part of the pair that's here.
-internal fn Place.of_half(self, half: Str) -> Place {
+fn Place.of_half(self, half: Str) -> Place {
   Place { stage: @stage, field: if @field == "" { half } else { "{@field} {half}" } }
 }
 
-pub data Field { place: Place, choice: Choice }
+// One component on a sheet.
+pub data Field { place: Place, parts: Parts }
+
+// What's ordered for a component. The Box keeps a field with one part small.
+pub type Parts = single(Part) | pair(Box<Halves>)
+
+// Unlike a Pair's, these may be from two series, since a move takes each by itself.
+pub data Halves { larger: Part, smaller: Part }
+
+pub fn Parts.from_choice(choice: Choice) -> Parts {
+  match choice {
+    :single(part) => :single(part)
+    :pair(pair) => :pair(Box.of(Halves { larger: pair.larger, smaller: pair.smaller }))
+  }
+}
 
 // One part, and each place where it's used, in the order that they were added.
 pub data Line { part: Part, places: List<Place> }
@@ -57,11 +74,11 @@ fn places_by_part(fields: [Field]) -> Map<Part, List<Place>> {
 
     invariant every _, group in places { group.size >= 1 }
 
-    match field.choice {
+    match field.parts {
       :single(part) => places.get_or_insert(part, []).push(field.place)
       :pair(pair) => {
-        places.get_or_insert(pair.larger, []).push(field.place.of_half("1/2"))
-        places.get_or_insert(pair.smaller, []).push(field.place.of_half("2/2"))
+        places.get_or_insert(pair.larger, []).push(field.place.of_half(larger_label))
+        places.get_or_insert(pair.smaller, []).push(field.place.of_half(smaller_label))
       }
     }
   }
@@ -76,9 +93,10 @@ fn sheet_order(part: Part) -> (Int, Int, Int, Int) {
 // One part that has to be soldered.
 pub spec data Use { place: Place, part: Part }
 
+// This spells out the labels, so that a slip in the code's doesn't change it.
 pub spec fn soldered(fields: [Field]) -> [Use] {
   last = fields.last() else return []
-  soldered(fields[..fields.size - 1]) + match last.choice {
+  soldered(fields[..fields.size - 1]) + match last.parts {
     :single(part) => [Use { place: last.place, part }]
     :pair(pair) => [
       Use { place: last.place.of_half("1/2"), part: pair.larger },

@@ -3,12 +3,12 @@ import ./series { Series }
 
 fn field(name: Str, kind: Kind, series: Series, ideal: F64) -> Field {
   part = Part.nearest(kind, series, ideal) else panic("it's positive")
-  Field { place: Place { stage: "input", field: name }, choice: :single(part) }
+  Field { place: Place { stage: "input", field: name }, parts: :single(part) }
 }
 
 fn paired(name: Str, series: Series, ohms: F64) -> Field {
   pair = Pair.nearest(:resistor, series, ohms) else panic("it's positive")
-  Field { place: Place { stage: "input", field: name }, choice: :pair(Box.of(pair)) }
+  Field { place: Place { stage: "input", field: name }, parts: Parts.from_choice(:pair(pair)) }
 }
 
 fn summary(fields: [Field]) -> List<Text> {
