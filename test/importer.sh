@@ -18,7 +18,7 @@ stet new program tool empty
 cd program
 stet add "$package" local/partsheet
 
-for number in 1 2 3; do
+for number in 1 2 3 4; do
   readme_block stet $number > src/main.stet
   stet prove
   stet build -o example

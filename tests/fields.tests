@@ -105,6 +105,18 @@ test "a stage keeps its narrowed range in a `var` that names its type" {
   expect outcome(stage) == ["1 × 4.7 kΩ E24: s.r"]
 }
 
+// README.md warns of this. Stet drops the range before the package sees the stage.
+test "it loses that range in a `var` or an `if` that doesn't name the type" {
+  var stage = design()
+  expect outcome(stage) == ["1 × 5.1 kΩ E24: s.r"]
+
+  stage = Section { r: 1_000 }
+  is_audio = stage.r < 5_000
+  expect outcome(if is_audio { design() } else { stage }) == ["1 × 5.1 kΩ E24: s.r"]
+  named: Audio = if is_audio { design() } else { Audio(stage) }
+  expect outcome(named) == ["s.r: snaps to 5.1 kΩ E24, out of range (it.r <= 5_000)"]
+}
+
 data Unbounded { r: Ohms<E24> }
 data Finite { r: Ohms<E24> where it <= 1.79e308 }
 
