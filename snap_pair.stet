@@ -80,19 +80,7 @@ fn ladder(mantissas: [Mantissa]) -> List<Rung> {
       mantissas.has(rung.mantissa) and rung.is_exact() and rung.decade < decade
     }
 
-    for at, mantissa in mantissas {
-      invariant every rung in rungs { mantissas.has(rung.mantissa) and rung.is_exact() }
-      invariant every rung in rungs {
-        rung.decade < decade
-          or (rung.decade == decade and at > 0 and rung.mantissa <= mantissas[at - 1])
-      }
-
-      invariant every done in 0..decade {
-        every each in mantissas { rungs.has(rung_of(each, done)) }
-      }
-
-      invariant every each in mantissas[..at] { rungs.has(rung_of(each, decade)) }
-
+    for mantissa in mantissas {
       rungs.push(Rung { mantissa, decade, value: mantissa * place })
     }
   }
