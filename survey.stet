@@ -25,7 +25,11 @@ fn Survey.read<T: Stage>(edit self, stage: T) -> T fails AccuracyRefused {
       and listed(@fields) == listed(old @fields) + stage.components(old @stage, "", old @accuracy)
   }
 
-  stage.snapped("", edit self) else fail why_refused(@stage, stage, @accuracy)
+  stage.snapped("", edit self) else {
+    // A long stage's fields would otherwise take up memory all through its diagnosis.
+    @fields = []
+    fail why_refused(@stage, stage, @accuracy)
+  }
 }
 
 Survey is Reader {
