@@ -12,7 +12,7 @@ import ./accuracy { Accuracy }
 import ./choice { Choice, Selection, is_near, select }
 import ./conditions { FieldLayout, Layout, Record, Rule, first_skipped_field, paths_read, rules_of }
 import ./culprits { Shift, Suspect, Verdict, places_at_fault }
-import ./move { is_move_of, fields_moved_up }
+import ./move { fields_moved_up, is_move_of }
 import ./part
 import ./paths { collection_path, escaped, is_within, overlaps, part_path, shared_path, unescaped }
 import ./refusal

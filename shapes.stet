@@ -9,7 +9,7 @@ List<T: Stage> is Stage {
     snapped_items(self, path, edit reader)
   }
 
-  fn layout() -> Layout { :collection(layout_of<T>) }
+  fn layout() -> Layout { :collection(deferred_layout<T>()) }
 
   spec fn components(self, stage: Str, path: Str, accuracy: Accuracy?) -> [Component] {
     item_components(self, stage, path, accuracy)
@@ -26,7 +26,7 @@ Array<T: Stage, n> is Stage {
     array
   }
 
-  fn layout() -> Layout { :collection(layout_of<T>) }
+  fn layout() -> Layout { :collection(deferred_layout<T>()) }
 
   spec fn components(self, stage: Str, path: Str, accuracy: Accuracy?) -> [Component] {
     item_components(self, stage, path, accuracy)
@@ -87,7 +87,7 @@ Map<K: Key + Shown + Owned + Copy, V: Stage> is Stage {
     if accepted.size == @size { with_values(self, accepted) } else { none }
   }
 
-  fn layout() -> Layout { :collection(layout_of<V>) }
+  fn layout() -> Layout { :collection(deferred_layout<V>()) }
 
   spec fn components(self, stage: Str, path: Str, accuracy: Accuracy?) -> [Component] {
     entry_components(self, @size, stage, path, accuracy)
@@ -166,7 +166,7 @@ every variant of Stage is Stage {
   fn layout() -> Layout {
     var values = List<fn() -> Layout>()
     for case in Self {
-      for _<F> in case { values.push(layout_of<F>) }
+      for _<F> in case { values.push(deferred_layout<F>()) }
     }
 
     :variant(Self.facts.full_name, values)
@@ -222,7 +222,7 @@ every wrapper of Stage is Stage {
 
   fn layout() -> Layout {
     for _<F> in Self {
-      return :wrapper(Self.facts.full_name, not Self.facts.rules.is_empty(), layout_of<F>)
+      return :wrapper(Self.facts.full_name, not Self.facts.rules.is_empty(), deferred_layout<F>())
     }
 
     panic("a wrapper has one part")
@@ -273,7 +273,7 @@ every record of Stage is Stage {
     for field<F> in Self {
       fields.push(FieldLayout {
         name: part_path("", field.name, field.index),
-        layout: layout_of<F>,
+        layout: deferred_layout<F>(),
       })
     }
 

@@ -33,6 +33,10 @@ pub trait Stage: Copy reads, builds {
 
 fn layout_of<T: Stage>() -> Layout { T.layout() }
 
+// The same, for a Layout to keep. If a loop over a type's parts stored the function itself, a type
+// with hundreds of parts would take many times as long to build.
+fn deferred_layout<T: Stage>() -> fn() -> Layout { layout_of<T> }
+
 trait Reader: Owned {
   // Returns the value that the component at `path` is built with, or none if it's turned down.
   snap(edit self, path: Str, kind: Kind, series: Series, ideal: F64) -> F64?
